@@ -1,0 +1,58 @@
+// Turns a character into the strokes that draw it, and the box that they stay in.
+import ./geometry { Point, Rect }
+import ./strokes
+
+pub const pen_width = 9
+pub const capital_height = 70
+
+// How far a box reaches past the middle of a stroke. It's more than half the pen, so there's paper
+// between two letters even when their boxes touch.
+const box_margin = 7
+
+pub type Segment = move(Point) | line(Point) | curve(control: Point, end: Point)
+
+// The origin is on the baseline, near the letter's left edge.
+pub data Glyph { segments: List<Segment>, box: Rect }
+
+// Returns none for a character that the font doesn't have.
+pub fn glyph(char: Char) -> Glyph? {
+  segments = parse_path(try strokes.of_letter(char))
+  Glyph { segments, box: extent(segments).grown(box_margin) }
+}
+
+// A curve never leaves the triangle of its three points, so this holds every stroke.
+fn extent(segments: [Segment]) -> Rect {
+  Rect.around(segments.flat_map(segment => segment.points())) else panic("a glyph has no strokes")
+}
+
+pub fn Segment.points(self) -> List<Point> {
+  match self {
+    :move(end) | :line(end) => [end]
+    :curve(control, end) => [control, end]
+  }
+}
+
+fn parse_path(path: Str) -> List<Segment> {
+  words = path.words().list()
+  var segments = List<Segment>(), at = 0
+  while at < words.size {
+    segment: Segment = match words[at..] {
+      ["M", x, y, ..] => :move(parse_point(x, y))
+      ["L", x, y, ..] => :line(parse_point(x, y))
+      ["Q", cx, cy, x, y, ..] => :curve(parse_point(cx, cy), parse_point(x, y))
+      else => panic("a glyph has an unknown command")
+    }
+
+    at += 1 + 2 * segment.points().size
+    segments.push(segment)
+  }
+
+  segments
+}
+
+// The table's y grows upward, and a picture's grows downward.
+fn parse_point(x: Str, height: Str) -> Point {
+  Point { x: parse_number(x), y: -parse_number(height) }
+}
+
+fn parse_number(word: Str) -> Int { word.to_int() else panic("a glyph has a bad number") }
