@@ -2,8 +2,8 @@
 import ./font
 import ./geometry { Rect }
 
-const letter_gap = 4
-const space_width = 30
+const letter_gap = 7
+const space_width = 34
 
 // `x` is where the glyph's origin goes, and `box` is measured from that origin.
 pub data Letter { char: Char, line: Int, x: Int, box: Rect }
