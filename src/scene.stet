@@ -1,0 +1,64 @@
+// One phrase changing into the next, tick by tick. A Scene can't be made if its letters overlap.
+import ./geometry { Point, Rect, Sweep }
+
+pub const tick_time = 40ms
+
+// Between two ticks, a letter moves and fades at a steady rate. `opacity` is a percentage.
+pub data Pose { at: Point, opacity: Int }
+
+// An actor has one character for the whole scene, and a pose for every tick.
+pub data Actor { char: Char, box: Rect, poses: List<Pose> }
+
+pub type Scene { pub readonly actors: List<Actor>, pub readonly last_tick: Size }
+  claim every actor in @actors { actor.poses.size == @last_tick + 1 }
+
+  // Letters never overlap, at a tick or at any moment between two.
+  claim every i in 0..@actors.size {
+    every j in 0..i { never_overlap(@actors[i], @actors[j], @last_tick) }
+  }
+
+spec fn never_overlap(a: Actor, b: Actor, last_tick: Int) -> Bool {
+  every tick in 0..min(last_tick, min(a.poses.size, b.poses.size) - 1) {
+    every part: Int, whole: Int {
+      if 0 <= part <= whole and a.shows_after(tick) and b.shows_after(tick) {
+        not geometry.overlap_at(a.sweep(tick), b.sweep(tick), part, whole)
+      }
+    }
+  }
+}
+
+// Returns none if two letters might overlap, or if a pose is missing.
+pub fn Scene.checked(take actors: List<Actor>, last_tick: Size) -> Scene? {
+  if last_tick == 0 or actors.any(actor => actor.poses.size != last_tick + 1) { return none }
+  for i in 0..actors.size {
+    for j in 0..i {
+      if not keep_apart(actors[i], actors[j], last_tick) { return none }
+    }
+  }
+
+  Scene { actors, last_tick }
+}
+
+fn keep_apart(a: Actor, b: Actor, last_tick: Size) -> Bool {
+  require a.poses.size > last_tick, b.poses.size > last_tick
+  claim if result { never_overlap(a, b, last_tick) }
+
+  for tick in 0..last_tick {
+    if a.shows_after(tick)
+        and b.shows_after(tick)
+        and not geometry.stay_apart(a.sweep(tick), b.sweep(tick)) {
+      return false
+    }
+  }
+
+  true
+}
+
+// Whether any of the letter can be seen between this tick and the next.
+fn Actor.shows_after(self, tick: Int) -> Bool {
+  @poses[tick].opacity > 0 or @poses[tick + 1].opacity > 0
+}
+
+fn Actor.sweep(self, tick: Int) -> Sweep {
+  Sweep { from: @box.placed(@poses[tick].at), to: @box.placed(@poses[tick + 1].at) }
+}
