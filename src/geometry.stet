@@ -28,6 +28,15 @@ pub fn Rect.placed(self, at: Point) -> Rect {
   Rect { left: @left + at.x, top: @top + at.y, right: @right + at.x, bottom: @bottom + at.y }
 }
 
+pub fn Rect.joined(self, other: Rect) -> Rect {
+  Rect {
+    left: min(@left, other.left),
+    top: min(@top, other.top),
+    right: max(@right, other.right),
+    bottom: max(@bottom, other.bottom),
+  }
+}
+
 // A rectangle that moves in a straight line, at a steady speed, for one tick.
 pub data Sweep { from: Rect, to: Rect }
 

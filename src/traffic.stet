@@ -1,0 +1,133 @@
+// Records where every letter will be and when, and finds when a route is free.
+//
+// Times here are steps. Step n is the time between tick n and tick n + 1.
+import ./geometry { Point, Rect, Sweep }
+import ./motion { Track }
+
+const forever = 1 << 40
+const cell_size = 128
+
+// From one step to another, including both.
+pub data Span { first: Int, last: Int }
+
+// Whether a letter takes up room before its track starts, and after it ends.
+pub table Presence | is_there_before: Bool | is_there_after: Bool {
+  staying          | true                  | true
+  leaving          | true                  | false
+  arriving         | false                 | true
+}
+
+pub data Traveler { id: Int, box: Rect, presence: Presence }
+
+data Booking { id: Int, when: Span, sweep: Sweep }
+
+// A booking is filed under every cell of a grid that it touches.
+pub type Traffic { bookings: Map<(Int, Int), List<Booking>>, cells_used: Map<Int, Set<(Int, Int)>> }
+
+pub fn Traffic.new() -> Traffic { Traffic { bookings: Map(), cells_used: Map() } }
+
+// Replaces any track that the traveler had.
+pub fn Traffic.book(edit self, who: Traveler, track: Track) {
+  if @cells_used.swap_remove(who.id) is some(cells) {
+    for cell in cells {
+      @bookings.get_or_insert(cell, []).retain(booking => booking.id != who.id)
+    }
+  }
+
+  if who.presence.is_there_before { @add(who, track, -1, track.start - 1) }
+  if who.presence.is_there_after { @add(who, track, track.end(), forever) }
+  var step = track.start
+  while step < track.end() {
+    // A wait is booked in one piece.
+    first = step
+    while step + 1 < track.end()
+        and track.at(step + 1) == track.at(first)
+        and track.at(step + 2) == track.at(first) {
+      step += 1
+    }
+
+    @add(who, track, first, step)
+    step += 1
+  }
+}
+
+fn Traffic.add(edit self, who: Traveler, track: Track, first: Int, last: Int) {
+  sweep = who.sweep(track.at(first), track.at(first + 1))
+  for cell in cells_under(sweep) {
+    @bookings.get_or_insert(cell, [])
+      .push(Booking { id: who.id, when: Span { first, last }, sweep })
+    _ = @cells_used.get_or_insert(who.id, Set()).add(cell)
+  }
+}
+
+// A move that a traveler would like to make. It's at the first point from the tick `since`, unless
+// it's arriving, and can't start before `earliest` or at the ticks in `avoiding`.
+pub data Request {
+  points: List<Point>,
+  since: Int = 0,
+  earliest: Int = 0,
+  avoiding: List<Span> = [],
+}
+
+// Returns the first tick at which the traveler can follow the points and then stay at the last one.
+pub fn Traffic.first_free_start(self, who: Traveler, request: Request) -> Int? {
+  points = request.points
+  var latest = forever / 2
+  if who.presence.is_there_before {
+    for busy in @busy_times(who, points[0], points[0]) {
+      if busy.last >= request.since { latest = min(latest, busy.first) }
+    }
+  }
+
+  steps = points.size - 1
+  var start = max(request.since, request.earliest)
+  for busy in @busy_times(who, points[steps], points[steps]) {
+    start = max(start, busy.last + 1 - steps)
+  }
+
+  var blocked = copy request.avoiding
+  for step in 0..steps {
+    if start > latest { return none }
+    for busy in @busy_times(who, points[step], points[step + 1]) {
+      blocked.push(Span { first: busy.first - step, last: busy.last - step })
+    }
+  }
+
+  blocked.retain(span => span.last >= start and span.first <= latest)
+  blocked.sort_by_int(span => span.first)
+  for span in blocked {
+    if span.first <= start { start = max(start, span.last + 1) }
+  }
+
+  if start <= latest { start } else { none }
+}
+
+// The times at which this one step would meet another letter.
+fn Traffic.busy_times(self, who: Traveler, from: Point, to: Point) -> List<Span> {
+  sweep = who.sweep(from, to)
+  var times = List<Span>()
+  for cell in cells_under(sweep) {
+    bookings = @bookings.get(cell) else continue
+    for booking in bookings {
+      if booking.id != who.id and not geometry.stay_apart(sweep, booking.sweep) {
+        times.push(booking.when)
+      }
+    }
+  }
+
+  times
+}
+
+fn Traveler.sweep(self, from: Point, to: Point) -> Sweep {
+  Sweep { from: @box.placed(from), to: @box.placed(to) }
+}
+
+fn cells_under(sweep: Sweep) -> List<(Int, Int)> {
+  area = sweep.from.joined(sweep.to)
+  var cells = List<(Int, Int)>()
+  for x in area.left.floor_div(cell_size)..=area.right.floor_div(cell_size) {
+    for y in area.top.floor_div(cell_size)..=area.bottom.floor_div(cell_size) { cells.push((x, y)) }
+  }
+
+  cells
+}
