@@ -1,0 +1,69 @@
+import ./samples { Key, phrase, typed }
+
+// What can be seen at a tick, in reading order.
+fn showing(played: Scene, tick: Int) -> List<(Int, Int, Char, Int)> {
+  played.actors
+    .filter(actor => actor.poses[tick].opacity > 0)
+    .map(
+      actor => (
+        actor.poses[tick].at.y,
+        actor.poses[tick].at.x,
+        actor.char,
+        actor.poses[tick].opacity,
+      )
+    )
+    .sorted_by(((y, x, _, _)) => (y, x))
+}
+
+fn at_rest(resting: Phrase, lane: Int) -> List<(Int, Int, Char, Int)> {
+  resting.letters.map(
+    letter => (stage.resting_place(letter, resting, lane).y, letter.x, letter.char, 100)
+  )
+}
+
+// A Scene has no overlaps, so what's left to test is that there is one, and how it starts and ends.
+fn play(first: Str, second: Str) -> Scene {
+  (before, after) = (phrase(first), phrase(second))
+  lane = stage.lane_height([before, after])
+  played = change(before, after, lane)
+  expect showing(played, 0) == at_rest(before, lane)
+  expect showing(played, played.last_tick) == at_rest(after, lane)
+  played
+}
+
+fn Actor.keeps_baseline(self) -> Bool { @poses.all(pose => pose.at.y == @poses[0].at.y) }
+
+test "any phrase can become any other" (a: List<Key>, b: List<Key>) { _ = play(typed(a), typed(b)) }
+
+test "an anagram's letters are all solid all the time" (keys: List<Key>) {
+  played = play(typed(keys), typed(keys.reversed()))
+  expect played.actors.all(actor => actor.poses.all(pose => pose.opacity == 100))
+}
+
+test "on one line, just a longest common sequence keeps to the baseline" (
+  a: List<Key>,
+  b: List<Key>,
+) {
+  (first, second) =
+    (typed(a).replace("\n", "").first_bytes(20), typed(b).replace("\n", "").first_bytes(20))
+  expect play(first, second).actors.count(actor => actor.keeps_baseline())
+    == subsequence.keep(phrase(first), phrase(second)).pairs.size
+}
+
+test "nothing moves if the phrase is the same" {
+  expect play("one\ntwo", "one\ntwo").last_tick == 1
+}
+
+test "awkward changes" {
+  (first, second) = each(
+    ("", ""),
+    ("", "all new"),
+    ("ABCDEFGHIJKLMNOPQRST", "TSRQPONMLKJIHGFEDCBA"),
+    ("WWWWWiiiiii", "iiiiiiWWWWW"),
+    ("abc\ndef\nghi\njkl", "lkj\nihg\nfed\ncba"),
+    ("a\nb\nc\nd\ne", "edcba"),
+    ("a b", "\n\n\nab"),
+  )
+  _ = play(first, second)
+  _ = play(second, first)
+}
