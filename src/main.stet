@@ -1,21 +1,25 @@
-// letters [OPTIONS] PHRASE
+// letters [OPTIONS] PHRASE...
 import cli
 import io
 import system
+import ./film
 import ./layout
 import ./svg
 
 type Width = Int where it >= 1, "has to be at least 1"
+type Hold = Duration where 100ms <= it <= 1m, "has to be from 100ms to 60s"
+type Phrases = List<Text> where it.size > 0
 
-// Draws a phrase as an SVG.
+// Animates each phrase rearranging into the next, and the last into the first, as a looping SVG.
 data Options {
-  phrase: Text,
+  phrases: Phrases,
   out: cli.File?,     // save the SVG here instead of printing it
   width: Width = 20,  // wrap lines at this many characters
+  hold: Hold = 2s,    // how long each phrase rests
 }
 
 Options is cli.Cli {
-  phrase as "PHRASE", out as "-o --out FILE", width as "-w --width N"
+  phrases as "PHRASE", out as "-o --out FILE", width as "-w --width N", hold as "--hold TIME"
 }
 
 fn report(exit_code: u8, message: Str) -> u8 {
@@ -29,11 +33,14 @@ fn describe(char: Char) -> Text {
 
 fn main() -> u8 {
   options = cli.read<Options>("letters") catch e { return cli.report(e) }
-  phrase = layout.typeset(options.phrase, options.width) catch e {
-    return report(2, "the font has no {describe(e.char)}")
+  var phrases = List<layout.Phrase>()
+  for text in options.phrases {
+    phrases.push(layout.typeset(text, options.width) catch e {
+      return report(2, "phrase {phrases.size + 1}: the font has no {describe(e.char)}")
+    })
   }
 
-  picture = svg.render(phrase)
+  picture = svg.render(film.shoot(phrases, options.hold))
   io.save_or_print(options.out?.path(), add => add(picture)) catch e { return report(1, "{e}") }
 
   0

@@ -5,19 +5,19 @@ fn with_tool(scene: fn()) { scenarios.run(main, autostart: false, scene) }
 
 test "it prints the picture, or saves it" with scenarios {
   with_tool(() => {
-    printed = run_command("LEMON")
+    printed = run_command("LEMON MELON")
     expect printed.exit_code == 0 and printed.stdout.starts_with("<svg ")
-    expect run_command("LEMON -o lemon.svg") == CommandResult {}
+    expect run_command("LEMON MELON -o lemon.svg") == CommandResult {}
     expect read_file("lemon.svg") == printed.stdout
   })
 }
 
 test "a character that can't be drawn is refused, and nothing is saved" with scenarios {
   with_tool(() => {
-    expect run_command("猫 -o cat.svg")
-      == CommandResult { exit_code: 2, stderr: "letters: the font has no 猫 (U+732B)\n" }
+    expect run_command("cat 猫 -o cat.svg")
+      == CommandResult { exit_code: 2, stderr: "letters: phrase 2: the font has no 猫 (U+732B)\n" }
     expect read_file("cat.svg") is none
-    expect run_command("'a\tb'").stderr == "letters: the font has no U+0009\n"
+    expect run_command("'a\tb'").stderr == "letters: phrase 1: the font has no U+0009\n"
   })
 }
 
@@ -25,6 +25,7 @@ test "mistakes on the command line exit with 2, and a failed save with 1" with s
   with_tool(() => {
     expect run_command("").exit_code == 2
     expect run_command("A --width 0").exit_code == 2
+    expect run_command("A --hold 0s").exit_code == 2
     expect run_command("A -o missing/a.svg").exit_code == 1
   })
 }

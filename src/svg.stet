@@ -1,32 +1,79 @@
-// Writes the picture.
+// Writes a film as an SVG that animates itself, with no script.
 import markup
+import ./film { Film, Key, Life }
 import ./font
-import ./geometry { Point, Rect }
-import ./layout { Phrase }
 
 const padding = 40
-const leading = 130
 
-pub fn render(phrase: Phrase) -> Text {
-  var corners = [Point { x: 0, y: 0 }].map(point => point), letters = List<Html>()
-  for letter in phrase.letters {
-    y = letter.line * leading
-    corners.push(Point { x: letter.x + letter.box.left, y: y + letter.box.top })
-    corners.push(Point { x: letter.x + letter.box.right, y: y + letter.box.bottom })
-    letters.push("<path d='{path_data(letter.char)}' transform='translate({letter.x} {y})'/>\n")
-  }
+// A viewer that doesn't animate shows the first phrase.
+pub fn render(shot: Film) -> Text {
+  view = shot.extent().grown(padding)
+  letters = shot.lives.map(life => letter(life, shot.length)).join("")
 
-  view = (Rect.around(corners) else panic("the origin is always in view")).grown(padding)
-  picture: Html = """
-    <svg xmlns="http://www.w3.org/2000/svg" viewBox="{view.left} {view.top} {view.width()} {view.height()}">
-    <title>{phrase.text}</title>
+  // The title is the only part that holds the user's text, and so the only one that needs escaping.
+  title: Html = "<title>{shot.title}</title>"
+  """
+    <svg xmlns="http://www.w3.org/2000/svg" viewBox="{view.left} {view.top} {view.width()} {view.height()}" role="img">
+    {title.xml()}
     <rect x="{view.left}" y="{view.top}" width="{view.width()}" height="{view.height()}" fill="#fbf6ea"/>
     <g fill="none" stroke="#22303c" stroke-width="{font.pen_width}" stroke-linecap="round" stroke-linejoin="round">
     {letters}</g>
     </svg>
 
     """
-  picture.xml()
+}
+
+fn letter(life: Life, length: Duration) -> Text {
+  places = Timeline(life.keys, length, key => "{key.pose.at.x} {key.pose.at.y}")
+  opacities = Timeline(life.keys, length, key => fraction(key.pose.opacity, 100, 2))
+  duration = "{fraction(length.micros(), 1_000_000, 6)}s"
+  var animations = List<Text>()
+  if places.changes() {
+    animations.push("""
+      <animateTransform attributeName="transform" type="translate" dur="{duration}" repeatCount="indefinite" keyTimes="{places.times.join(";")}" values="{places.values.join(";")}"/>
+
+      """)
+  }
+
+  if opacities.changes() {
+    animations.push("""
+      <animate attributeName="opacity" dur="{duration}" repeatCount="indefinite" keyTimes="{opacities.times.join(";")}" values="{opacities.values.join(";")}"/>
+
+      """)
+  }
+
+  """
+    <path d="{path_data(life.char)}" transform="translate({places.values[0]})" opacity="{opacities.values[0]}">
+    {animations.join("")}</path>
+
+    """
+}
+
+// The values that one attribute goes through, and when, as fractions of the film's length.
+data Timeline { times: List<Text>, values: List<Text> }
+
+// It only leaves out the keys in the middle of a rest. So all the letters that are moving have keys
+// at the same times, and rounding those times can't put one letter ahead of another.
+fn Timeline.new(keys: [Key], length: Duration, value_of: fn(Key) -> Text) -> Timeline {
+  all_values = keys.map(key => value_of(key))
+  places = "{length.ms()}".size + 1
+  var times = List<Text>(), values = List<Text>()
+  for at, value in all_values {
+    if 0 < at < keys.size - 1 and all_values[at - 1] == value and all_values[at + 1] == value {
+      continue
+    }
+
+    times.push(fraction(keys[at].time.ms(), length.ms(), places))
+    values.push(value)
+  }
+
+  Timeline { times, values }
+}
+
+fn Timeline.changes(self) -> Bool { @values.any(value => value != @values[0]) }
+
+fn fraction(part: Int, whole: Int, places: Int) -> Text {
+  (F64(part) / F64(whole)).to_fixed(places).without_trailing_zeros()
 }
 
 fn path_data(char: Char) -> Text {

@@ -2,8 +2,8 @@
 # Runs the built program, $PROGRAM, in an empty folder.
 set -eu
 
-"$PROGRAM" LEMON > printed.svg
-"$PROGRAM" LEMON -o saved.svg
+"$PROGRAM" LEMON MELON > printed.svg
+"$PROGRAM" LEMON MELON -o saved.svg
 cmp printed.svg saved.svg
 grep -q '<svg ' saved.svg
 

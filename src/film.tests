@@ -1,0 +1,20 @@
+import ./samples { phrase, typed }
+
+fn film_of(texts: [Text]) -> Film { shoot(texts.map(text => phrase(text)), 1s) }
+
+// An anagram is played by the same letters all the way round.
+expect film_of(["LEMON", "MELON", "NO\nELM"]).lives.size == 5
+
+// The T that comes back is a new one, since the first has dropped out.
+expect film_of(["CAT", "CAR"]).lives.map(life => "{life.char}").sorted().join("") == "ACRTT"
+
+test "every letter's keys run in order through the whole film" (
+  a: List<samples.Key>,
+  b: List<samples.Key>,
+) {
+  film = film_of([typed(a), typed(b), typed(a.reversed())])
+  for life in film.lives {
+    expect life.keys[0].time == 0s and life.last_key().time == film.length
+    for i in 1..life.keys.size { expect life.keys[i - 1].time < life.keys[i].time }
+  }
+}
