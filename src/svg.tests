@@ -1,0 +1,199 @@
+// These tests play the SVG's text back as a viewer would, and look at what's on the screen.
+import ./layout
+import ./samples { typed }
+
+// One attribute's values, each of which is a list of numbers, and the times that they're reached.
+data Channel { times: List<F64>, values: List<List<F64>> }
+
+// `ink` is the left, top, right and bottom of the strokes, with the pen's width.
+data Sprite { char: Char, ink: [F64; 4], place: Channel, opacity: Channel }
+
+data Viewer { view: List<F64>, seconds: F64, sprites: List<Sprite> }
+
+data Seen { char: Char, baseline: F64, ink: [F64; 4], opacity: F64 }
+
+fn between(text: Str, opening: Str, closing: Str) -> Text? {
+  (try text.cut_text(opening).1).cut_text(closing).0
+}
+
+fn attribute(text: Str, name: Str) -> Text {
+  between(text, " {name}=\"", "\"") else panic("there's no {name}")
+}
+
+fn numbers(text: Str) -> List<F64> {
+  separators = ascii_set(" ;MLQs()translate")
+  text.split_in(separators)
+    .filter(word => not word.is_empty())
+    .map(word => word.to_float() else panic("bad number"))
+}
+
+fn read_channel(element: Str, name: Str) -> Channel {
+  still = numbers(attribute(element, name))
+  animation = between(element, "attributeName=\"{name}\"", "/>")
+    else return Channel { times: [0.0, 1.0], values: [still, still] }
+  times = numbers(attribute(animation, "keyTimes"))
+  values = attribute(animation, "values").split(';').map(value => numbers(value))
+  expect attribute(animation, "repeatCount") == "indefinite"
+  expect times.size == values.size and times.first() == 0.0 and times.last() == 1.0
+  for i in 1..times.size { expect times[i - 1] < times[i] }
+  expect values[0] == still
+  Channel { times, values }
+}
+
+fn Channel.at(self, time: F64) -> List<F64> {
+  next = max(@times.partition_point(each_time => each_time < time), 1)
+  part = (time - @times[next - 1]) / (@times[next] - @times[next - 1])
+  (from, to) = (@values[next - 1], @values[next])
+  List.filled_by(from.size, i => from[i] + (to[i] - from[i]) * part)
+}
+
+fn Viewer.new(picture: Str, alphabet: Str) -> Viewer {
+  shapes = Map.of(
+    alphabet.char_list().filter(char => not char.is_space()),
+    char => (path_data(char), char),
+  )
+  radius = numbers(attribute(picture, "stroke-width"))[0] / 2.0
+  var sprites = List<Sprite>()
+  for element in picture.split_text("<path").list()[1..] {
+    var ink = [1e9, 1e9, -1e9, -1e9]
+    for point in numbers(attribute(element, "d")).chunks(2) {
+      ink = [
+        min(ink[0], point[0] - radius),
+        min(ink[1], point[1] - radius),
+        max(ink[2], point[0] + radius),
+        max(ink[3], point[1] + radius),
+      ]
+    }
+
+    char = shapes.get(attribute(element, "d")) else panic("a shape isn't one of the letters")
+    sprites.push(Sprite {
+      char,
+      ink,
+      place: read_channel(element, "transform"),
+      opacity: read_channel(element, "opacity"),
+    })
+  }
+
+  durations =
+    Set.of(picture.split_text(" dur=\"").list()[1..].map(rest => "{rest.cut('"').0}")).keys()
+  expect durations.size <= 1
+  seconds = durations.first().map(text => numbers(text)[0]) else 0.0
+  Viewer { view: numbers(attribute(picture, "viewBox")), seconds, sprites }
+}
+
+// What's on the screen, in reading order.
+fn Viewer.frame(self, time: F64) -> List<Seen> {
+  @sprites
+    .map(sprite => {
+      at = sprite.place.at(time)
+      ink = [
+        sprite.ink[0] + at[0],
+        sprite.ink[1] + at[1],
+        sprite.ink[2] + at[0],
+        sprite.ink[3] + at[1],
+      ]
+      Seen { char: sprite.char, baseline: at[1], ink, opacity: sprite.opacity.at(time)[0] }
+    })
+    .filter(seen => seen.opacity > 0.0)
+    .sorted_by(seen => (seen.baseline, seen.ink[0]))
+}
+
+// Every time at which anything has a key.
+fn Viewer.key_times(self) -> List<F64> {
+  var times =
+    @sprites.flat_map(sprite => sprite.place.times + sprite.opacity.times).sorted_by(time => time)
+  times.dedup()
+  times
+}
+
+// Reads a resting phrase, with one space for each wide gap or new line.
+fn spelling(frame: [Seen]) -> Text {
+  var text = ""
+  for at, seen in frame {
+    expect seen.opacity == 1.0
+    if at > 0
+        and (seen.baseline != frame[at - 1].baseline or seen.ink[0] - frame[at - 1].ink[2] > 30.0) {
+      text.push(' ')
+    }
+
+    text.push_char(seen.char)
+  }
+
+  text
+}
+
+fn Viewer.expect_clear(self, time: F64) {
+  frame = @frame(time)
+  for at, seen in frame {
+    [left, top, right, bottom] = seen.ink
+    expect @view[0] < left and right < @view[0] + @view[2]
+    expect @view[1] < top and bottom < @view[1] + @view[3]
+    expect frame[..at].all(
+      other => right < other.ink[0]
+        or other.ink[2] < left
+        or bottom < other.ink[1]
+        or other.ink[3] < top
+    )
+  }
+}
+
+fn watch(texts: [Text]) -> Viewer {
+  viewer =
+    Viewer(render(film.shoot(texts.map(text => layout.typeset(text, 20)), 60s)), texts.join(""))
+  times = viewer.key_times()
+  var rests = List<Text>()
+  for i in 1..times.size {
+    gap = times[i] - times[i - 1]
+    for part in [0.0, 0.5] { viewer.expect_clear(times[i - 1] + gap * part) }
+
+    // A long gap is one rest, or several if a phrase is repeated.
+    for _ in 0..((gap * viewer.seconds / 60.0).round().to_int() else panic("bad time")) {
+      expect viewer.frame(times[i - 1]) == viewer.frame(times[i])
+      rests.push(spelling(viewer.frame(times[i])))
+    }
+  }
+
+  expected = texts.map(text => text.words().list().join(" "))
+  if viewer.seconds > 0.0 {
+    expect rests == expected
+  } else {
+    expect expected.all(text => text == spelling(viewer.frame(0.0)))
+  }
+
+  expect viewer.frame(1.0) == viewer.frame(0.0)
+  viewer
+}
+
+test "any list rests on each phrase in turn, and loops, with no overlap in any frame" (
+  a: List<samples.Key>,
+  b: List<samples.Key>,
+  c: List<samples.Key>,
+) {
+  _ = watch([typed(a), typed(b), typed(c)])
+}
+
+test "true anagrams are drawn with one set of letters, which never fade" {
+  texts: List<Text> = each(
+    ["LEMON", "MELON"],
+    ["ELEVEN PLUS TWO", "TWELVE PLUS ONE"],
+    ["THE MORSE CODE", "HERE COME DOTS"],
+    ["TOM MARVOLO RIDDLE", "I AM LORD\nVOLDEMORT", "IMMORTAL\nODD\nLOVER"],
+  )
+  sprites = watch(texts).sprites
+  expect sprites.size == texts[0].replace(" ", "").size
+  expect sprites.all(sprite => sprite.opacity.values.all(value => value[0] == 1.0))
+}
+
+test "long phrases on several lines" {
+  _ = watch([
+    "That's one small step for a man, one giant leap for mankind. Neil Armstrong",
+    "A thin man ran; makes a large stride, left planet, pins flag on moon! On to Mars!",
+  ])
+}
+
+test "a lone phrase is a still picture" { expect watch(["Just <this> & that"]).seconds == 0.0 }
+
+test "the title is escaped" {
+  picture = render(film.shoot([layout.typeset("a<b", 20), layout.typeset("&", 20)], 1s))
+  expect picture.contains("<title>a&lt;b → &amp;</title>")
+}
