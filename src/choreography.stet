@@ -4,6 +4,8 @@
 // above it. That clears the baselines, so the kept letters can slide. Then each hopper in turn gets
 // a route, and last the missing letters arrive. Every move starts as soon as it can without meeting
 // a letter that was planned before it. At worst that's when all of those have stopped.
+part hopping
+
 import ./geometry { Point }
 import ./layout { Letter, Phrase }
 import ./matching
@@ -12,7 +14,7 @@ import ./routes
 import ./scene { Actor, Pose, Scene }
 import ./stage { Stage }
 import ./subsequence { Pair }
-import ./traffic { Presence, Request, Traffic, Traveler }
+import ./traffic { Presence, Span, Traffic, Traveler, Window }
 
 // How long the lines take to move apart, and to close up again.
 const spreading_ticks = 12
@@ -23,6 +25,10 @@ data Part { who: Traveler, char: Char, from: Letter?, to: Letter?, track: Track 
 type Plan { stage: Stage, traffic: Traffic, parts: List<Part> }
 
 pub fn change(before: Phrase, after: Phrase, lane: Int) -> Scene {
+  change_with(before, after, lane, (edit plan, hoppers) => plan.route(hoppers))
+}
+
+fn change_with(before: Phrase, after: Phrase, lane: Int, route: fn(edit Plan, [Int])) -> Scene {
   kept = subsequence.keep(before, after)
   matched = matching.match_letters(before, after, kept.pairs)
   (slides, hops) = (
@@ -39,7 +45,7 @@ pub fn change(before: Phrase, after: Phrase, lane: Int) -> Scene {
   plan.drop_out(matched.spare)
   hoppers = plan.perch(hops)
   plan.slide(slides)
-  for id in hoppers { plan.hop(id) }
+  route(edit plan, hoppers)
   plan.bring_in(matched.missing)
   plan.perform(before, after)
 }
@@ -81,15 +87,8 @@ fn Plan.slide(edit self, slides: [Pair]) {
 
   for id in ids {
     points = motion.through([@parts[id].track.at(0), @target(id)], 0)
-    @retrack(id, @soonest(id, Request { points }) else panic("a baseline never clears"))
+    @retrack(id, @soonest(id, points, Window {}) else panic("a baseline never clears"))
   }
-}
-
-fn Plan.hop(edit self, id: Int) {
-  rise = @parts[id].track
-  corners = routes.by_the_margin(@stage, @parts[id].who.box, rise.at(0), @target(id))
-  flight = @soonest(id, Request { points: motion.through(corners, 0), since: rise.end() })
-  @retrack(id, rise.followed_by(flight else panic("the margin never clears")))
 }
 
 // They come down into their places as the other letters are settling.
@@ -99,7 +98,7 @@ fn Plan.bring_in(edit self, missing: [Letter]) {
     target = @stage.target(letter)
     points = motion.through([@stage.below(target, -1), target], 0)
     id = @add(letter, none, letter, Track { start: earliest, points })
-    track = @soonest(id, Request { points, earliest }) else panic("a place never clears")
+    track = @soonest(id, points, Window { since: earliest }) else panic("a place never clears")
     earliest = track.start + stagger(missing.size)
     @retrack(id, track)
   }
@@ -125,8 +124,8 @@ fn Plan.retrack(edit self, id: Int, track: Track) {
   @parts[id].track = track
 }
 
-fn Plan.soonest(self, id: Int, request: Request) -> Track? {
-  Track { start: try @traffic.first_free_start(@parts[id].who, request), points: request.points }
+fn Plan.soonest(self, id: Int, points: [Point], window: Window) -> Track? {
+  Track { start: try @traffic.first_free_start(@parts[id].who, points, window), points }
 }
 
 fn Plan.target(self, id: Int) -> Point {

@@ -67,3 +67,35 @@ test "awkward changes" {
   _ = play(first, second)
   _ = play(second, first)
 }
+
+test "the route of last resort works for every letter" (a: List<Key>, b: List<Key>) {
+  (before, after) = (phrase(typed(a + b)), phrase(typed(b.reversed() + a)))
+  lane = stage.lane_height([before, after])
+  played = change_with(before, after, lane, (edit plan, hoppers) => {
+    for id in hoppers { plan.send_by_the_margin(id) }
+  })
+
+  expect showing(played, played.last_tick) == at_rest(after, lane)
+}
+
+test "no two hoppers start together" (keys: List<Key>) {
+  text = typed(keys).replace("\n", "").first_bytes(20).text()
+  starts = play(text, text.char_list().reversed().map(char => "{char}").join("")).actors
+    .filter_map(actor => actor.poses.find_where(pose => pose.at.y != actor.poses[0].at.y))
+  expect Set.of(starts).size == starts.size
+}
+
+test "L goes over, M goes under, and they're in the air together" {
+  played = play("LEMON", "MELON")
+  [l, m] = played.actors.filter(actor => not actor.keeps_baseline()) else panic("two should hop")
+  expect l.char == 'L' and l.poses.all(pose => pose.at.y <= 0)
+  expect m.char == 'M' and m.poses.all(pose => pose.at.y >= 0)
+  expect List
+    .filled_by(played.last_tick, tick => tick)
+    .any(tick => l.poses[tick].at.y < 0 < m.poses[tick].at.y)
+}
+
+test "a change across two lines takes only a few seconds" {
+  played = play("THE PUBLIC ART GALLERIES", "LARGE PICTURE HALLS I BET")
+  expect scene.tick_time * played.last_tick < 6s
+}

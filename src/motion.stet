@@ -41,7 +41,7 @@ pub fn through(corners: [Point], rounding: Int) -> List<Point> {
   for at in 1..corners.size {
     (from, to) = (corners[at - 1], corners[at])
     if from == to { continue }
-    ticks = travel_ticks((to.x - from.x).abs() + (to.y - from.y).abs())
+    ticks = travel_ticks(from.distance(to))
     start =
       legs.last().map(last => last.start + last.ticks - min(last.ticks, ticks) * rounding / 100)
     legs.push(Leg { from, to, start: start else 0, ticks })

@@ -1,7 +1,7 @@
 // One phrase changing into the next, tick by tick. A Scene can't be made if its letters overlap.
 import ./geometry { Point, Rect, Sweep }
 
-pub const tick_time = 40ms
+pub const tick_time = 50ms
 
 // Between two ticks, a letter moves and fades at a steady rate. `opacity` is a percentage.
 pub data Pose { at: Point, opacity: Int }

@@ -4,7 +4,7 @@
 import ./geometry { Point, Rect, Sweep }
 import ./motion { Track }
 
-const forever = 1 << 40
+pub const forever = 1 << 40
 const cell_size = 128
 
 // From one step to another, including both.
@@ -60,46 +60,54 @@ fn Traffic.add(edit self, who: Traveler, track: Track, first: Int, last: Int) {
   }
 }
 
-// A move that a traveler would like to make. It's at the first point from the tick `since`, unless
-// it's arriving, and can't start before `earliest` or at the ticks in `avoiding`.
-pub data Request {
-  points: List<Point>,
-  since: Int = 0,
-  earliest: Int = 0,
-  avoiding: List<Span> = [],
-}
+// When a move may start. The traveler waits at its first point from the tick `since`, unless it's
+// arriving, and doesn't start at the ticks in `avoiding`.
+pub data Window { since: Int = 0, latest: Int = forever / 2, avoiding: [Span] = [] }
 
 // Returns the first tick at which the traveler can follow the points and then stay at the last one.
-pub fn Traffic.first_free_start(self, who: Traveler, request: Request) -> Int? {
-  points = request.points
-  var latest = forever / 2
+pub fn Traffic.first_free_start(self, who: Traveler, points: [Point], window: Window) -> Int? {
+  var start = window.since, latest = min(window.latest, forever / 2)
   if who.presence.is_there_before {
     for busy in @busy_times(who, points[0], points[0]) {
-      if busy.last >= request.since { latest = min(latest, busy.first) }
+      if busy.last >= window.since { latest = min(latest, busy.first) }
     }
   }
 
   steps = points.size - 1
-  var start = max(request.since, request.earliest)
   for busy in @busy_times(who, points[steps], points[steps]) {
     start = max(start, busy.last + 1 - steps)
   }
 
-  var blocked = copy request.avoiding
+  // Most routes are hopeless, and moving `start` on at once usually shows that within a few steps.
+  var blocked = copy window.avoiding
   for step in 0..steps {
     if start > latest { return none }
     for busy in @busy_times(who, points[step], points[step + 1]) {
-      blocked.push(Span { first: busy.first - step, last: busy.last - step })
+      span = Span { first: busy.first - step, last: busy.last - step }
+      if span.first <= start {
+        start = max(start, span.last + 1)
+      } else if span.first <= latest {
+        blocked.push(span)
+      }
     }
   }
 
-  blocked.retain(span => span.last >= start and span.first <= latest)
   blocked.sort_by_int(span => span.first)
   for span in blocked {
     if span.first <= start { start = max(start, span.last + 1) }
   }
 
   if start <= latest { start } else { none }
+}
+
+// Whether the way is clear from the track's start to its end. It doesn't look before or after.
+pub fn Traffic.is_clear(self, who: Traveler, track: Track) -> Bool {
+  for step in track.start..track.end() {
+    times = @busy_times(who, track.at(step), track.at(step + 1))
+    if times.any(busy => busy.first <= step <= busy.last) { return false }
+  }
+
+  true
 }
 
 // The times at which this one step would meet another letter.

@@ -41,15 +41,14 @@ test "the start is the first that works, if any does" (
   expected = List
     .filled_by(20, delay => since + delay)
     .first_where(start => is_free(Track { start, points }, since, theirs, presence))
-  expect traffic.first_free_start(square(0), Request { points, since }) == expected
+  expect traffic.first_free_start(square(0), points, Window { since }) == expected
 }
 
-test "a start can be put off, or kept away from some ticks" {
-  request = Request {
-    points: points_of([(0, 0), (1, 0)]),
-    earliest: 3,
-    avoiding: [Span { first: 5, last: 6 }, Span { first: 2, last: 4 }, Span { first: 8, last: 9 }],
-  }
-
-  expect Traffic().first_free_start(square(0), request) == 7
+test "a start can be put off, kept away from some ticks, or given a deadline" {
+  points = points_of([(0, 0), (1, 0)])
+  avoiding = [Span { first: 5, last: 6 }, Span { first: 2, last: 4 }, Span { first: 8, last: 9 }]
+  expect Traffic().first_free_start(square(0), points, Window { since: 3, latest: 7, avoiding })
+    == 7
+  expect Traffic().first_free_start(square(0), points, Window { since: 3, latest: 6, avoiding })
+    is none
 }

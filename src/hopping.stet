@@ -1,0 +1,115 @@
+// Chooses each hopper's route, and when it sets off.
+part of choreography
+
+// From a wide arc to a tight turn, as percentages. A wide one needs more room.
+const roundings = [80, 60, 40]
+
+// The first round has to steer around perches that turn out not to be needed, so later ones improve
+// it.
+const round_count = 3
+
+// How many ticks later a letter would land, to spend one tick less in flight.
+const moving_cost = 2
+
+fn Plan.route(edit self, hoppers: [Int]) {
+  var waiting = hoppers.sorted_by(id => @parts[id].track.at(0).distance(@target(id)))
+  while not waiting.is_empty() {
+    // A letter that has no route yet may get one when others have left their perches.
+    count = waiting.size
+    var stuck = List<Int>()
+    for id in waiting {
+      if not @improve(id, hoppers) { stuck.push(id) }
+    }
+
+    waiting = stuck
+    if waiting.size == count { @send_by_the_margin(waiting.remove(0)) }
+  }
+
+  for _ in 1..round_count {
+    for id in hoppers.sorted_by(id => @parts[id].track.end()) { _ = @improve(id, hoppers) }
+  }
+}
+
+fn Plan.send_by_the_margin(edit self, id: Int) {
+  rise = @parts[id].track
+  corners = routes.by_the_margin(@stage, @parts[id].who.box, rise.at(0), @target(id))
+  flight = @soonest(id, motion.through(corners, 0), Window { since: rise.end() })
+  @retrack(id, rise.followed_by(flight else panic("the margin never clears")))
+}
+
+// Gives the hopper the best track that's free. Returns false if none is better than the one it has.
+fn Plan.improve(edit self, id: Int, hoppers: [Int]) -> Bool {
+  Part { who, track: current, .. } = @parts[id]
+  (source, target) = (current.at(0), @target(id))
+  has_route = current.at(current.end()) == target
+  var best = Best { track: none, cost: if has_route { cost(current) } else { traffic.forever } }
+  (taken, rises) = (@other_starts(id, hoppers), @free_rises(id))
+  for corners in routes.through_lanes(@stage, who.box, source, target) {
+    for rounding in roundings {
+      points = motion.through(corners, rounding)
+      if best.latest_start(points) < 0 { break }
+      best.consider(@soonest(id, points, Window {
+        latest: best.latest_start(points),
+        avoiding: taken,
+      }))
+
+      for rise in rises {
+        var from_perch = copy corners
+        from_perch[0] = rise.at(rise.end())
+        onward = motion.through(routes.straightened(from_perch), rounding)
+        flight =
+          @soonest(id, onward, Window { since: rise.end(), latest: best.latest_start(onward) })
+        best.consider(flight.map(track => rise.followed_by(track)))
+      }
+    }
+  }
+
+  @retrack(id, best.track else return false)
+  true
+}
+
+// The ticks that are too near another hopper's start.
+fn Plan.other_starts(self, id: Int, hoppers: [Int]) -> List<Span> {
+  near = stagger(hoppers.size) - 1
+  hoppers.filter(other => other != id).map(other => {
+    start = @parts[other].track.start
+    Span { first: start - near, last: start + near }
+  })
+}
+
+// A letter that has to make way before its route is free waits just above or below its place.
+fn Plan.free_rises(self, id: Int) -> List<Track> {
+  Part { who, track, .. } = @parts[id]
+  source = track.at(0)
+  [-1, 1]
+    .map(side => Track {
+      start: track.start,
+      points: motion.through([source, @stage.below(source, side)], 0),
+    })
+    .filter(rise => @traffic.is_clear(who, rise))
+}
+
+data Best { track: Track?, cost: Int }
+
+fn Best.consider(edit self, option: Track?) {
+  if option is some(track) and cost(track) < @cost { self = Best { track, cost: cost(track) } }
+}
+
+// A flight that started later than this would cost too much, so the search needn't look further.
+fn Best.latest_start(self, points: [Point]) -> Int { @cost - (1 + moving_cost) * (points.size - 1) }
+
+// A good hop lands early, and is brief. Letters that go right should go over, and those that go
+// left under, so that they circle each other and seldom meet head on.
+fn cost(track: Track) -> Int {
+  var moving = 0, against_the_flow = false
+  for step in track.start..track.end() {
+    (from, to) = (track.at(step), track.at(step + 1))
+    if from != to { moving += 1 }
+    if (to.x - from.x) * (from.y - track.points[0].y) > 0 { against_the_flow = true }
+  }
+
+  track.end()
+    + moving_cost * moving
+    + (track.points.size - moving) / 4
+    + if against_the_flow { 4 } else { 0 }
+}
