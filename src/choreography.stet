@@ -11,13 +11,16 @@ import ./layout { Letter, Phrase }
 import ./matching
 import ./motion { Track }
 import ./routes
-import ./scene { Actor, Pose, Scene }
+import ./scene { Actor, Errand, Pose, Scene, Tint }
 import ./stage { Stage }
 import ./subsequence { Pair }
 import ./traffic { Presence, Span, Traffic, Traveler, Window }
 
 // How long the lines take to move apart, and to close up again.
 const spreading_ticks = 12
+
+// How long a letter takes to change color.
+const tinting_ticks = 4
 
 // One letter's share of the change. It has no `from` if it arrives, and no `to` if it leaves.
 data Part { who: Traveler, char: Char, from: Letter?, to: Letter?, track: Track }
@@ -185,5 +188,20 @@ fn Part.pose(self, tick: Int, at: Point) -> Pose {
     :arriving => 100 - 100 * (ticks - done).pow(2) / ticks.pow(2)
   }
 
-  Pose { at, opacity }
+  Pose { at, opacity, tint: @tint(done) }
+}
+
+// `done` is the number of ticks since the track started.
+fn Part.tint(self, done: Int) -> Tint? {
+  left = @track.points.size - 1 - done
+  home = @track.points[0].y
+  first_move = try @track.points.first_where(point => point.y != home)
+  (errand, ticks_from_rest): (Errand, Int) = match @who.presence {
+    :staying => (if first_move.y < home { :over } else { :under }, min(done, left))
+    :leaving => (:leaving, done)
+    :arriving => (:arriving, left)
+  }
+
+  if ticks_from_rest == 0 { return none }
+  Tint { errand, percent: 100 * min(ticks_from_rest, tinting_ticks) / tinting_ticks }
 }

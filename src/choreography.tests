@@ -28,6 +28,12 @@ fn play(first: Str, second: Str) -> Scene {
   played = change(before, after, lane)
   expect showing(played, 0) == at_rest(before, lane)
   expect showing(played, played.last_tick) == at_rest(after, lane)
+  for actor in played.actors {
+    for pose in [actor.poses[0], actor.poses[played.last_tick]] {
+      expect pose.opacity == 0 or pose.tint is none
+    }
+  }
+
   played
 }
 
@@ -98,4 +104,18 @@ test "L goes over, M goes under, and they're in the air together" {
 test "a change across two lines takes only a few seconds" {
   played = play("THE PUBLIC ART GALLERIES", "LARGE PICTURE HALLS I BET")
   expect scene.tick_time * played.last_tick < 6s
+}
+
+test "each letter is tinted for what it does, and a kept one isn't" {
+  errands = play("LEMONS", "MELONY").actors
+    .map(actor => (actor.char, actor.poses.filter_map(pose => pose.tint?.errand).first()))
+  expect errands.sorted_by(((char, _)) => char) == [
+    ('E', none),
+    ('L', :over),
+    ('M', :under),
+    ('N', none),
+    ('O', none),
+    ('S', :leaving),
+    ('Y', :arriving),
+  ]
 }

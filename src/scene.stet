@@ -4,7 +4,11 @@ import ./geometry { Point, Rect, Sweep }
 pub const tick_time = 50ms
 
 // Between two ticks, a letter moves and fades at a steady rate. `opacity` is a percentage.
-pub data Pose { at: Point, opacity: Int }
+pub data Pose { at: Point, opacity: Int, tint: Tint? = none }
+
+// A letter that's off the baseline takes on the color of what it's doing.
+pub data Tint { errand: Errand, percent: Int }
+pub type Errand = over | under | leaving | arriving
 
 // An actor has one character for the whole scene, and a pose for every tick.
 pub data Actor { char: Char, box: Rect, poses: List<Pose> }

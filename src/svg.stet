@@ -1,9 +1,23 @@
 // Writes a film as an SVG that animates itself, with no script.
+import arrays
 import markup
 import ./film { Film, Key, Life }
 import ./font
+import ./scene { Errand, Tint }
 
 const padding = 40
+
+type Color = [Int; 3]
+
+const paper: Color = [251, 246, 234]
+const ink: Color = [34, 48, 60]
+
+table color_of(errand: Errand) -> Color {
+  :over     => [222, 78, 48]
+  :under    => [16, 132, 168]
+  :leaving  => [150, 140, 128]
+  :arriving => [52, 152, 76]
+}
 
 // A viewer that doesn't animate shows the first phrase.
 pub fn render(shot: Film) -> Text {
@@ -15,8 +29,8 @@ pub fn render(shot: Film) -> Text {
   """
     <svg xmlns="http://www.w3.org/2000/svg" viewBox="{view.left} {view.top} {view.width()} {view.height()}" role="img">
     {title.xml()}
-    <rect x="{view.left}" y="{view.top}" width="{view.width()}" height="{view.height()}" fill="#fbf6ea"/>
-    <g fill="none" stroke="#22303c" stroke-width="{font.pen_width}" stroke-linecap="round" stroke-linejoin="round">
+    <rect x="{view.left}" y="{view.top}" width="{view.width()}" height="{view.height()}" fill="{hex(paper)}"/>
+    <g fill="none" stroke="{hex(ink)}" stroke-width="{font.pen_width}" stroke-linecap="round" stroke-linejoin="round">
     {letters}</g>
     </svg>
 
@@ -26,28 +40,23 @@ pub fn render(shot: Film) -> Text {
 fn letter(life: Life, length: Duration) -> Text {
   places = Timeline(life.keys, length, key => "{key.pose.at.x} {key.pose.at.y}")
   opacities = Timeline(life.keys, length, key => fraction(key.pose.opacity, 100, 2))
-  duration = "{fraction(length.micros(), 1_000_000, 6)}s"
-  var animations = List<Text>()
-  if places.changes() {
-    animations.push("""
-      <animateTransform attributeName="transform" type="translate" dur="{duration}" repeatCount="indefinite" keyTimes="{places.times.join(";")}" values="{places.values.join(";")}"/>
-
-      """)
-  }
-
-  if opacities.changes() {
-    animations.push("""
-      <animate attributeName="opacity" dur="{duration}" repeatCount="indefinite" keyTimes="{opacities.times.join(";")}" values="{opacities.values.join(";")}"/>
-
-      """)
-  }
-
+  colors = Timeline(life.keys, length, key => hex(tinted(key.pose.tint)))
+  animations = places.element(`animateTransform attributeName="transform" type="translate"`, length)
+    + opacities.element(`animate attributeName="opacity"`, length)
+    + colors.element(`animate attributeName="stroke"`, length)
   """
     <path d="{path_data(life.char)}" transform="translate({places.values[0]})" opacity="{opacities.values[0]}">
-    {animations.join("")}</path>
+    {animations}</path>
 
     """
 }
+
+fn tinted(tint: Tint?) -> Color {
+  some(Tint { errand, percent }) = tint else return ink
+  arrays.map([0, 1, 2], i => (ink[i] * (100 - percent) + color_of(errand)[i] * percent) / 100)
+}
+
+fn hex(color: Color) -> Text { "#{color[0].hex(2)}{color[1].hex(2)}{color[2].hex(2)}" }
 
 // The values that one attribute goes through, and when, as fractions of the film's length.
 data Timeline { times: List<Text>, values: List<Text> }
@@ -70,7 +79,14 @@ fn Timeline.new(keys: [Key], length: Duration, value_of: fn(Key) -> Text) -> Tim
   Timeline { times, values }
 }
 
-fn Timeline.changes(self) -> Bool { @values.any(value => value != @values[0]) }
+// An attribute that never changes needs no element.
+fn Timeline.element(self, opening: Str, length: Duration) -> Text {
+  if @values.all(value => value == @values[0]) { return "" }
+  """
+    <{opening} dur="{fraction(length.micros(), 1_000_000, 6)}s" repeatCount="indefinite" keyTimes="{@times.join(";")}" values="{@values.join(";")}"/>
+
+    """
+}
 
 fn fraction(part: Int, whole: Int, places: Int) -> Text {
   (F64(part) / F64(whole)).to_fixed(places).without_trailing_zeros()

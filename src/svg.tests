@@ -197,3 +197,6 @@ test "the title is escaped" {
   picture = render(film.shoot([layout.typeset("a<b", 20), layout.typeset("&", 20)], 1s))
   expect picture.contains("<title>a&lt;b → &amp;</title>")
 }
+
+expect hex(tinted(none)) == "#22303c"
+expect hex(tinted(Tint { errand: :over, percent: 100 })) == "#de4e30"
