@@ -68,6 +68,7 @@ test "awkward changes" {
     ("WWWWWiiiiii", "iiiiiiWWWWW"),
     ("abc\ndef\nghi\njkl", "lkj\nihg\nfed\ncba"),
     ("a\nb\nc\nd\ne", "edcba"),
+    ("Ångström, ça va", "va ça, mörtsgnÅ"),
     ("a b", "\n\n\nab"),
   )
   _ = play(first, second)

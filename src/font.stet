@@ -1,4 +1,5 @@
 // Turns a character into the strokes that draw it, and the box that they stay in.
+import unicode
 import ./geometry { Point, Rect }
 import ./strokes
 
@@ -9,6 +10,9 @@ pub const capital_height = 70
 // between two letters even when their boxes touch.
 const box_margin = 7
 
+// From the top of a letter to the bottom of its accent.
+const accent_gap = 15
+
 pub type Segment = move(Point) | line(Point) | curve(control: Point, end: Point)
 
 // The origin is on the baseline, near the letter's left edge.
@@ -16,8 +20,21 @@ pub data Glyph { segments: List<Segment>, box: Rect }
 
 // Returns none for a character that the font doesn't have.
 pub fn glyph(char: Char) -> Glyph? {
-  segments = parse_path(try strokes.of_letter(char))
+  segments = strokes.of_letter(char).map(path => parse_path(path)) else try accented(char)
   Glyph { segments, box: extent(segments).grown(box_margin) }
+}
+
+// Builds a letter such as é from its base and one mark.
+fn accented(char: Char) -> List<Segment>? {
+  [base, mark] = unicode.nfd("{char}").char_list() else return none
+  if base is not 'a'..='z' | 'A'..='Z' { return none }
+  above = strokes.of_mark_above(mark)
+  body = parse_path(
+    if base == 'i' and above is not none { strokes.dotless_i } else { try strokes.of_letter(base) }
+  )
+  Rect { left, top, right, .. } = extent(body)
+  origin = Point { x: (left + right) / 2, y: if above is none { 0 } else { top - accent_gap } }
+  body + parse_path(above else try strokes.of_mark_below(mark), origin)
 }
 
 // A curve never leaves the triangle of its three points, so this holds every stroke.
@@ -32,14 +49,14 @@ pub fn Segment.points(self) -> List<Point> {
   }
 }
 
-fn parse_path(path: Str) -> List<Segment> {
+fn parse_path(path: Str, origin: Point = Point { x: 0, y: 0 }) -> List<Segment> {
   words = path.words().list()
   var segments = List<Segment>(), at = 0
   while at < words.size {
     segment: Segment = match words[at..] {
-      ["M", x, y, ..] => :move(parse_point(x, y))
-      ["L", x, y, ..] => :line(parse_point(x, y))
-      ["Q", cx, cy, x, y, ..] => :curve(parse_point(cx, cy), parse_point(x, y))
+      ["M", x, y, ..] => :move(parse_point(x, y, origin))
+      ["L", x, y, ..] => :line(parse_point(x, y, origin))
+      ["Q", cx, cy, x, y, ..] => :curve(parse_point(cx, cy, origin), parse_point(x, y, origin))
       else => panic("a glyph has an unknown command")
     }
 
@@ -51,8 +68,8 @@ fn parse_path(path: Str) -> List<Segment> {
 }
 
 // The table's y grows upward, and a picture's grows downward.
-fn parse_point(x: Str, height: Str) -> Point {
-  Point { x: parse_number(x), y: -parse_number(height) }
+fn parse_point(x: Str, height: Str, origin: Point) -> Point {
+  Point { x: origin.x + parse_number(x), y: origin.y - parse_number(height) }
 }
 
 fn parse_number(word: Str) -> Int { word.to_int() else panic("a glyph has a bad number") }

@@ -1,5 +1,5 @@
 fn alphabet() -> List<Char> {
-  var chars = "‘’“”–—…".char_list()
+  var chars = "‘’“”–—…àáâãāäåčçíïÉÑÅÇ".char_list()
   for code in 33..=126 { chars.push(Char(u8(code))) }
   chars
 }
@@ -27,3 +27,4 @@ test "all of a letter's ink is inside its box" {
 expect drawn('L').box == Rect { left: -7, top: -77, right: 45, bottom: 7 }
 expect glyph('猫') is none
 expect glyph('\t') is none
+expect glyph('ệ') is none  // It has two marks, and leaving one out would misspell it.

@@ -1,4 +1,5 @@
 // Breaks a phrase into lines, and sets each line's letters side by side, centered on x = 0.
+import unicode
 import ./font
 import ./geometry { Rect }
 
@@ -17,7 +18,9 @@ data Word { spaces_before: Int, text: Str }
 
 // `width` is in characters. A word that's longer than that gets a line to itself.
 pub fn typeset(text: Str, width: Int) -> Phrase {
-  lines = text.split('\n').list().flat_map(paragraph => wrap_evenly(paragraph, width))
+  // An accented letter is one letter, whether it was typed as one character or as two.
+  composed = unicode.nfc(text)
+  lines = composed.split('\n').list().flat_map(paragraph => wrap_evenly(paragraph, width))
   var letters = List<Letter>()
   for number, line in lines { letters.append(set_line(line, number)) }
   Phrase { text, line_count: lines.size, letters }

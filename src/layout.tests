@@ -23,6 +23,7 @@ expect read_back(typeset("  two  spaces ", 20)) == ["two  spaces"]
 expect read_back(typeset("one\n\nthree", 20)) == ["one", "", "three"]
 expect read_back(typeset("an extraordinary day", 5)) == ["an", "extraordinary", "day"]
 expect read_back(typeset("to be or not to be", 16)) == ["to be or", "not to be"]
+expect read_back(typeset("cafe\u{301}", 20)) == ["café"]
 expect typeset("a 猫", 20) fails NoGlyph { char: '猫' }
 
 test "a line is centered" {

@@ -107,3 +107,24 @@ pub table of_letter(char: Char) -> Str? {
   '~'  => "M 0 29 Q 9 43 20 33 Q 31 23 40 37"
   else => none
 }
+
+pub const dotless_i = "M 0 48 L 0 0"
+
+// These combining marks are centered on x = 0, and stand on y = 0.
+pub table of_mark_above(mark: Char) -> Str? {
+  '\u{300}' => "M -7 11 L 5 0"                                            // grave
+  '\u{301}' => "M 7 11 L -5 0"                                            // acute
+  '\u{302}' => "M -12 0 L 0 11 L 12 0"                                    // circumflex
+  '\u{303}' => "M -15 2 Q -8 12 0 5 Q 8 -2 15 8"                          // tilde
+  '\u{304}' => "M -13 2 L 13 2"                                           // macron
+  '\u{308}' => "M -10 3 L -10 2 M 10 3 L 10 2"                            // diaeresis
+  '\u{30a}' => "M 0 -1 Q -8 -1 -8 7 Q -8 15 0 15 Q 8 15 8 7 Q 8 -1 0 -1"  // ring
+  '\u{30c}' => "M -12 11 L 0 0 L 12 11"                                   // caron
+  else      => none
+}
+
+// These hang from the baseline.
+pub table of_mark_below(mark: Char) -> Str? {
+  '\u{327}' => "M 1 0 L 0 -8 Q 8 -9 8 -14 Q 8 -20 -4 -20"  // cedilla
+  else      => none
+}
