@@ -16,6 +16,12 @@ pub data NoGlyph { char: Char }
 
 data Word { spaces_before: Int, text: Str }
 
+// The lines move apart for a change, so a long phrase needs wide lines, or the picture is a tower.
+pub fn suitable_width(texts: [Text]) -> Int {
+  longest = texts.map(text => text.char_count()).max() else 0
+  max(20, (14 * longest).isqrt())
+}
+
 // `width` is in characters. A word that's longer than that gets a line to itself.
 pub fn typeset(text: Str, width: Int) -> Phrase {
   // An accented letter is one letter, whether it was typed as one character or as two.

@@ -26,6 +26,9 @@ expect read_back(typeset("to be or not to be", 16)) == ["to be or", "not to be"]
 expect read_back(typeset("cafe\u{301}", 20)) == ["café"]
 expect typeset("a 猫", 20) fails NoGlyph { char: '猫' }
 
+expect suitable_width(["LEMON"]) == 20
+expect suitable_width(["LEMON", "word ".repeat(25)]) == 41
+
 test "a line is centered" {
   letters = typeset("Will", 20).letters
   expect (letters[0].x + letters[0].box.left + letters[3].x + letters[3].box.right).abs() <= 1

@@ -2,6 +2,7 @@
 import cli
 import io
 import system
+import unicode
 import ./film
 import ./layout
 import ./svg
@@ -13,9 +14,10 @@ type Phrases = List<Text> where it.size > 0
 // Animates each phrase rearranging into the next, and the last into the first, as a looping SVG.
 data Options {
   phrases: Phrases,
-  out: cli.File?,     // save the SVG here instead of printing it
-  width: Width = 20,  // wrap lines at this many characters
-  hold: Hold = 2s,    // how long each phrase rests
+  out: cli.File?,   // save the SVG here instead of printing it
+  width: Width?,    // wrap lines at this many characters (default: 20, or more for long phrases)
+  hold: Hold = 2s,  // how long each phrase rests
+  capitals: Bool,   // draw every letter as a capital, so that Listen is an anagram of Silent
 }
 
 Options is cli.Cli {
@@ -33,9 +35,11 @@ fn describe(char: Char) -> Text {
 
 fn main() -> u8 {
   options = cli.read<Options>("letters") catch e { return cli.report(e) }
+  texts = options.phrases.map(text => if options.capitals { unicode.upper(text) } else { text })
+  width = options.width else layout.suitable_width(texts)
   var phrases = List<layout.Phrase>()
-  for text in options.phrases {
-    phrases.push(layout.typeset(text, options.width) catch e {
+  for text in texts {
+    phrases.push(layout.typeset(text, width) catch e {
       return report(2, "phrase {phrases.size + 1}: the font has no {describe(e.char)}")
     })
   }

@@ -29,3 +29,22 @@ test "mistakes on the command line exit with 2, and a failed save with 1" with s
     expect run_command("A -o missing/a.svg").exit_code == 1
   })
 }
+
+test "case is kept, unless capitals are asked for" with scenarios {
+  with_tool(() => {
+    expect run_command("Listen Silent").stdout.contains(`attributeName="opacity"`)
+    expect not run_command("LISTEN SILENT").stdout.contains(`attributeName="opacity"`)
+    expect run_command("Listen Silent --capitals") == run_command("LISTEN SILENT")
+  })
+}
+
+test "the width and the hold are the user's to choose" with scenarios {
+  with_tool(() => {
+    expect run_command("'AB CD' --width 2") == run_command("'AB\nCD'")
+    expect run_command("'AB CD'") != run_command("'AB\nCD'")
+
+    // There are two rests, and two changes of 0.8 s each.
+    expect run_command("A B").stdout.contains(`dur="5.6s"`)
+    expect run_command("A B --hold 3s").stdout.contains(`dur="7.6s"`)
+  })
+}
