@@ -39,6 +39,10 @@ fn main() -> u8 {
   width = options.width else layout.suitable_width(texts)
   var phrases = List<layout.Phrase>()
   for text in texts {
+    if system.raw_name_bytes(text).utf8() is none {
+      return report(2, "phrase {phrases.size + 1} isn't UTF-8")
+    }
+
     phrases.push(layout.typeset(text, width) catch e {
       return report(2, "phrase {phrases.size + 1}: the font has no {describe(e.char)}")
     })

@@ -11,3 +11,8 @@ code=0
 "$PROGRAM" '猫' 2> err || code=$?
 test "$code" = 2
 grep -q 'the font has no' err
+
+code=0
+"$PROGRAM" "$(printf 'caf\351')" 2> err || code=$?
+test "$code" = 2
+grep -q "phrase 1 isn't UTF-8" err
