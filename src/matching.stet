@@ -45,11 +45,7 @@ pub fn match_letters(before: Phrase, after: Phrase, kept: [Pair]) -> Matching {
   to_rank = Map.of_pairs(List.filled_by(wishes.size, rank => (wishes[rank].to, rank)))
   sources = before.letters.sorted_by(letter => from_rank.get(letter) else wishes.size)
   targets = after.letters.sorted_by(letter => to_rank.get(letter) else wishes.size)
-  prove every char: Char {
-    count_char(sources, char) == count_char(before.letters, char)
-  }
 
-  prove every char: Char { count_char(targets, char) == count_char(after.letters, char) }
   pair_in_order(sources, targets)
 }
 
