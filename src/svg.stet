@@ -1,5 +1,4 @@
 // Writes a film as an SVG that animates itself, with no script.
-import arrays
 import markup
 import ./film { Film, Key, Life }
 import ./font
@@ -53,7 +52,13 @@ fn letter(life: Life, length: Duration) -> Text {
 
 fn tinted(tint: Tint?) -> Color {
   some(Tint { errand, percent }) = tint else return ink
-  arrays.map([0, 1, 2], i => (ink[i] * (100 - percent) + color_of(errand)[i] * percent) / 100)
+  accent = color_of(errand)
+  var color = ink
+  for i in 0..3 {
+    color[i] = (ink[i] * (100 - percent) + accent[i] * percent) / 100
+  }
+
+  color
 }
 
 fn hex(color: Color) -> Text { "#{color[0].hex(2)}{color[1].hex(2)}{color[2].hex(2)}" }
