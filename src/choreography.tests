@@ -1,4 +1,4 @@
-import ./samples { Key, phrase, typed }
+import ./samples { Keys, phrase, typed }
 
 // What can be seen at a tick, in reading order.
 fn showing(played: Scene, tick: Int) -> List<(Int, Int, Char, Int)> {
@@ -39,17 +39,14 @@ fn play(first: Str, second: Str) -> Scene {
 
 fn Actor.keeps_baseline(self) -> Bool { @poses.all(pose => pose.at.y == @poses[0].at.y) }
 
-test "any phrase can become any other" (a: List<Key>, b: List<Key>) { _ = play(typed(a), typed(b)) }
+test "any phrase can become any other" (a: Keys, b: Keys) { _ = play(typed(a), typed(b)) }
 
-test "an anagram's letters are all solid all the time" (keys: List<Key>) {
+test "an anagram's letters are all solid all the time" (keys: Keys) {
   played = play(typed(keys), typed(keys.reversed()))
   expect played.actors.all(actor => actor.poses.all(pose => pose.opacity == 100))
 }
 
-test "on one line, just a longest common sequence keeps to the baseline" (
-  a: List<Key>,
-  b: List<Key>,
-) {
+test "on one line, just a longest common sequence keeps to the baseline" (a: Keys, b: Keys) {
   (first, second) =
     (typed(a).replace("\n", "").first_bytes(20), typed(b).replace("\n", "").first_bytes(20))
   expect play(first, second).actors.count(actor => actor.keeps_baseline())
@@ -75,7 +72,7 @@ test "awkward changes" {
   _ = play(second, first)
 }
 
-test "the route of last resort works for every letter" (a: List<Key>, b: List<Key>) {
+test "the route of last resort works for every letter" (a: Keys, b: Keys) {
   (before, after) = (phrase(typed(a + b)), phrase(typed(b.reversed() + a)))
   lane = stage.lane_height([before, after])
   played = change_with(before, after, lane, (edit plan, hoppers) => {
@@ -85,7 +82,7 @@ test "the route of last resort works for every letter" (a: List<Key>, b: List<Ke
   expect showing(played, played.last_tick) == at_rest(after, lane)
 }
 
-test "no two hoppers start together" (keys: List<Key>) {
+test "no two hoppers start together" (keys: Keys) {
   text = typed(keys).replace("\n", "").first_bytes(20).text()
   starts = play(text, text.char_list().reversed().map(char => "{char}").join("")).actors
     .filter_map(actor => actor.poses.find_where(pose => pose.at.y != actor.poses[0].at.y))

@@ -8,10 +8,7 @@ expect film_of(["LEMON", "MELON", "NO\nELM"]).lives.size == 5
 // The T that comes back is a new one, since the first has dropped out.
 expect film_of(["CAT", "CAR"]).lives.map(life => "{life.char}").sorted().join("") == "ACRTT"
 
-test "every letter's keys run in order through the whole film" (
-  a: List<samples.Key>,
-  b: List<samples.Key>,
-) {
+test "every letter's keys run in order through the whole film" (a: samples.Keys, b: samples.Keys) {
   film = film_of([typed(a), typed(b), typed(a.reversed())])
   for life in film.lives {
     expect life.keys[0].time == 0s and life.last_key().time == film.length

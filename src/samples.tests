@@ -13,6 +13,9 @@ pub table Key | text: Str {
   new_line    | "\n"
 }
 
+// Planning is slow for hundreds of letters, so test/large.sh tries that size just once.
+pub type Keys = List<Key> where it.size <= 48
+
 pub fn typed(keys: [Key]) -> Text { keys.map(key => key.text).join("") }
 
 pub fn phrase(text: Str) -> Phrase { layout.typeset(text, 20) }

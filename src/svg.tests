@@ -165,9 +165,9 @@ fn watch(texts: [Text]) -> Viewer {
 }
 
 test "any list rests on each phrase in turn, and loops, with no overlap in any frame" (
-  a: List<samples.Key>,
-  b: List<samples.Key>,
-  c: List<samples.Key>,
+  a: samples.Keys,
+  b: samples.Keys,
+  c: samples.Keys,
 ) {
   _ = watch([typed(a), typed(b), typed(c)])
 }
