@@ -29,3 +29,4 @@
 - An accented letter is the same letter whether it was typed as one character or as two.
 - A phrase may be empty, so that everything drops out. A single phrase gives a still picture.
 - A viewer that doesn't animate shows the first phrase. The same input always gives the same SVG.
+- An accent replaces the dot of an i or a j, and the cedilla of ģ is a turned comma above it.

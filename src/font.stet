@@ -28,10 +28,9 @@ pub fn glyph(char: Char) -> Glyph? {
 fn accented(char: Char) -> List<Segment>? {
   [base, mark] = unicode.nfd("{char}").char_list() else return none
   if base is not 'a'..='z' | 'A'..='Z' { return none }
-  above = strokes.of_mark_above(mark)
-  body = parse_path(
-    if base == 'i' and above is not none { strokes.dotless_i } else { try strokes.of_letter(base) }
-  )
+  above = if char == 'ģ' { strokes.turned_comma } else { strokes.of_mark_above(mark) }
+  dotless = if above is none { none } else { strokes.of_dotless(base) }
+  body = parse_path(dotless else try strokes.of_letter(base))
   Rect { left, top, right, .. } = extent(body)
   origin = Point { x: (left + right) / 2, y: if above is none { 0 } else { top - accent_gap } }
   body + parse_path(above else try strokes.of_mark_below(mark), origin)

@@ -1,25 +1,78 @@
+// Every character in Unicode that can reach the font, and that the font accepts. A phrase is
+// composed first, so that the angstrom sign, for one, comes as Å.
 fn alphabet() -> List<Char> {
-  var chars = "‘’“”–—…àáâãāäåčçíïÉÑÅÇ".char_list()
-  for code in 33..=126 { chars.push(Char(u8(code))) }
+  var chars = List<Char>()
+  for code in 0..=0x10ffff {
+    char = Char.of(u32(code)) else continue
+    if glyph(char) is not none and unicode.nfc("{char}") == "{char}" { chars.push(char) }
+  }
+
   chars
 }
 
+// Each string has all the letters with one accent.
+const accented_letters: List<Text> = [
+  "ÀÈÌÒÙàèìòùǸǹẀẁỲỳ",
+  "ÁÉÍÓÚÝáéíóúýĆćĹĺŃńŔŕŚśŹźǴǵḰḱḾḿṔṕẂẃ",
+  "ÂÊÎÔÛâêîôûĈĉĜĝĤĥĴĵŜŝŴŵŶŷẐẑ",
+  "ÃÑÕãñõĨĩŨũṼṽẼẽỸỹ",
+  "ĀāĒēĪīŌōŪūȲȳḠḡ",
+  "ÄËÏÖÜäëïöüÿŸḦḧẄẅẌẍẗ",
+  "ÅåŮůẘẙ",
+  "ČčĎďĚěĽľŇňŘřŠšŤťŽžǍǎǏǐǑǒǓǔǦǧǨǩǰȞȟ",
+  "ÇçĢĶķĻļŅņŖŗŞşŢţȨȩḐḑḨḩ",
+  "ģ",
+]
+
 fn drawn(char: Char) -> Glyph { glyph(char) else panic("the font lacks {char}") }
 
-test "no two characters look the same" {
-  glyphs = alphabet().map(char => drawn(char))
-  for i in 0..glyphs.size {
-    for j in 0..i { expect glyphs[i].segments != glyphs[j].segments }
-  }
-}
+test "the font has just these characters, no two of them alike, with their ink inside their boxes" {
+  var listed = ("‘’“”–—…" + accented_letters.join("")).char_list()
+  for code in 33..=126 { listed.push(Char(u8(code))) }
+  chars = alphabet()
+  expect chars == listed.sorted()
 
-test "all of a letter's ink is inside its box" {
-  for char in alphabet() {
-    Glyph { segments, box } = drawn(char)
+  glyphs = chars.map(char => drawn(char))
+  for at, Glyph { segments, box } in glyphs {
+    expect glyphs[..at].all(other => other.segments != segments)
     expect segments[0] is :move(_)
     for point in segments.flat_map(segment => segment.points()) {
       room = [point.x - box.left, box.right - point.x, point.y - box.top, box.bottom - point.y]
       expect room.all(distance => 2 * distance > pen_width)
+    }
+  }
+}
+
+// Returns the strokes of an accented letter's body, and those of its accent.
+fn body_and_accent(char: Char) -> (List<Segment>, List<Segment>) {
+  base = unicode.nfd("{char}").char_list()[0]
+  var body = drawn(base).segments
+
+  // The dot of an i or a j is its last stroke, and an accent replaces it.
+  if base is 'i' | 'j' { body.truncate(body.size - 2) }
+  segments = drawn(char).segments
+  expect segments.first_items(body.size) == body
+  (body, segments[body.size..])
+}
+
+// Each point, measured from the first.
+fn shape(segments: [Segment]) -> List<(Int, Int)> {
+  points = segments.flat_map(segment => segment.points())
+  points.map(point => (point.x - points[0].x, point.y - points[0].y))
+}
+
+test "an accented letter is its plain letter, with its own accent standing clear of it" {
+  for letters in accented_letters {
+    (_, usual_accent) = body_and_accent(letters.char_list()[0])
+    for char in letters.chars {
+      (body, accent) = body_and_accent(char)
+      expect shape(accent) == shape(usual_accent)
+
+      (letter, mark) = (extent(body), extent(accent))
+      expect mark.left < letter.right + pen_width and letter.left - pen_width < mark.right
+      is_above = mark.bottom + pen_width < letter.top
+      hangs_below = mark.top >= 0 and mark.bottom > letter.bottom + pen_width
+      expect if letters.starts_with("Ç") { hangs_below } else { is_above }
     }
   }
 }

@@ -108,7 +108,15 @@ pub table of_letter(char: Char) -> Str? {
   else => none
 }
 
-pub const dotless_i = "M 0 48 L 0 0"
+// An accent above these letters takes the place of their dot.
+pub table of_dotless(char: Char) -> Str? {
+  'i'  => "M 0 48 L 0 0"
+  'j'  => "M 14 48 L 14 -7 Q 14 -20 0 -20"
+  else => none
+}
+
+// A cedilla would be lost in the tail of a g, so Latvian writes it as this mark above the letter.
+pub const turned_comma = "M 4 13 Q -3 9 -3 0"
 
 // These combining marks are centered on x = 0, and stand on y = 0.
 pub table of_mark_above(mark: Char) -> Str? {
