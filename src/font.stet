@@ -18,8 +18,25 @@ pub type Segment = move(Point) | line(Point) | curve(control: Point, end: Point)
 // The origin is on the baseline, near the letter's left edge.
 pub data Glyph { segments: List<Segment>, box: Rect }
 
+// The pen never reaches the edge of the box, at a stroke's ends or at a curve's control point.
+spec fn Glyph.holds_its_ink(self) -> Bool {
+  every segment in @segments {
+    match segment {
+      :move(end) | :line(end) => has_room_for_pen(@box, end)
+      :curve(control, end) => has_room_for_pen(@box, control) and has_room_for_pen(@box, end)
+    }
+  }
+}
+
+spec fn has_room_for_pen(box: Rect, at: Point) -> Bool {
+  2 * min(min(at.x - box.left, box.right - at.x), min(at.y - box.top, box.bottom - at.y))
+    > pen_width
+}
+
 // Returns none for a character that the font doesn't have.
 pub fn glyph(char: Char) -> Glyph? {
+  claim if result is some(drawn) { drawn.box.has_area() and drawn.holds_its_ink() }
+
   segments = strokes.of_letter(char).map(path => parse_path(path)) else try accented(char)
   Glyph { segments, box: extent(segments).grown(box_margin) }
 }

@@ -14,6 +14,8 @@ pub fn Rect.around(points: [Point]) -> Rect? {
   Rect { left: try xs.min(), top: try ys.min(), right: try xs.max(), bottom: try ys.max() }
 }
 
+pub spec fn Rect.has_area(self) -> Bool { @left < @right and @top < @bottom }
+
 pub fn Rect.width(self) -> Int { @right - @left }
 
 pub fn Rect.height(self) -> Int { @bottom - @top }
