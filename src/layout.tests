@@ -1,3 +1,5 @@
+import ./samples { Key, typed }
+
 // Reads the lines back from where the letters stand, taking each wide gap for spaces.
 fn read_back(phrase: Phrase) -> List<Text> {
   List.filled_by(phrase.line_count, number => {
@@ -49,4 +51,23 @@ test "wrapping keeps every word, in order, and only a lone word overflows" (
   lines = read_back(typeset(text, width))
   expect lines.join(" ") == text
   expect lines.all(line => line.size <= width or not line.has(' '))
+}
+
+test "a line breaks at each newline, and otherwise only at spaces, and keeps its other spaces" (
+  keys: List<Key>,
+  extra_width: u8,
+) {
+  text = typed(keys)
+  var unread = read_back(typeset(text, 1 + Int(extra_width) % 12))
+  for paragraph in text.split('\n') {
+    var rest = paragraph.trim()
+    loop {
+      line = unread.remove(0)
+      expect rest == line or (rest.starts_with("{line} ") and not line.is_empty())
+      rest = rest[line.size..].trim()
+      if rest.is_empty() { break }
+    }
+  }
+
+  expect unread.is_empty()
 }
