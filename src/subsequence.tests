@@ -42,3 +42,45 @@ test "kept letters are identical, and stay in order on one baseline" (a: List<Ke
     }
   }
 }
+
+// Five kept letters beat four, though the four are nearer the middle.
+expect kept_text("abcde", "x\nabcd\nabcde") == "abcde"
+expect kept_text("abcde\nabcd\nx", "abcde") == "abcde"
+
+// Tries every way to keep letters, and returns the most, with minus the least that they can slide.
+fn best_by_trying_all(before: [Letter], after: [Letter]) -> (Int, Int) {
+  var best = (0, 0)
+  for i, from in before {
+    for j, to in after {
+      if from.char != to.char { continue }
+      (count, closeness) = best_by_trying_all(before[i + 1..], after[j + 1..])
+      option = (count + 1, closeness - (from.x - to.x).abs())
+      if option > best { best = option }
+    }
+  }
+
+  best
+}
+
+type Line = List<Key> where it.size <= 8
+type Lines = List<Line> where 1 <= it.size <= 4
+
+fn phrase_of(lines: Lines) -> Phrase {
+  phrase(lines.map(keys => typed(keys).replace("\n", "A")).join("\n"))
+}
+
+test "the lines line up where most letters stay, and those slide least" (a: Lines, b: Lines) {
+  (before, after) = (phrase_of(a), phrase_of(b))
+  Kept { line_shift, pairs } = keep(before, after)
+  for shift in -3..=3 {
+    lines = List.filled_by(a.size, line => line).filter(line => 0 <= line + shift < b.size)
+    if lines.size < min(a.size, b.size) { continue }
+    bests = lines.map(line => best_by_trying_all(before.line(line), after.line(line + shift)))
+    most = bests.sum(best => best.0)
+    expect most <= pairs.size
+    if shift == line_shift {
+      expect most == pairs.size
+      expect pairs.sum(pair => (pair.from.x - pair.to.x).abs()) == -bests.sum(best => best.1)
+    }
+  }
+}
