@@ -34,10 +34,7 @@ pub fn change(before: Phrase, after: Phrase, lane: Int) -> Scene {
 fn change_with(before: Phrase, after: Phrase, lane: Int, route: fn(edit Plan, [Int])) -> Scene {
   kept = subsequence.keep(before, after)
   matched = matching.match_letters(before, after, kept.pairs)
-  (slides, hops) = (
-    matched.pairs.filter(pair => kept.pairs.has(pair)),
-    matched.pairs.filter(pair => not kept.pairs.has(pair)),
-  )
+  (slides, hops) = (kept.pairs, matched.pairs[kept.pairs.size..])
   needs_lanes = hops.size + matched.spare.size + matched.missing.size > 0
   var plan = Plan {
     stage: Stage(before, after, kept.line_shift, lane, needs_lanes),

@@ -1,7 +1,7 @@
 // Decides which letter goes where, and which letters leave or arrive.
 import graph
 import ./layout { Letter, Phrase }
-import ./subsequence { Pair }
+import ./subsequence { Pair, is_common_sequence }
 
 // For choosing among repeated letters, a change of line counts as this much distance.
 const line_distance = 400
@@ -12,12 +12,12 @@ spec fn count_char(letters: [Letter], char: Char) -> Int {
   letters.count(letter => letter.char == char)
 }
 
-spec fn is_anagram(before: [Letter], after: [Letter]) -> Bool {
+pub spec fn is_anagram(before: [Letter], after: [Letter]) -> Bool {
   every char: Char { count_char(before, char) == count_char(after, char) }
 }
 
 // Each letter of either phrase has exactly one part to play.
-spec fn Matching.accounts_for(self, before: [Letter], after: [Letter]) -> Bool {
+pub spec fn Matching.accounts_for(self, before: [Letter], after: [Letter]) -> Bool {
   every letter: Letter {
     @pairs.count(pair => pair.from == letter) + @spare.count_of(letter) == before.count_of(letter)
       and @pairs.count(pair => pair.to == letter) + @missing.count_of(letter)
@@ -26,7 +26,7 @@ spec fn Matching.accounts_for(self, before: [Letter], after: [Letter]) -> Bool {
 }
 
 // No letter turns into a different one, and none leaves while an identical one arrives.
-spec fn Matching.joins_identical_letters(self) -> Bool {
+pub spec fn Matching.joins_identical_letters(self) -> Bool {
   (every pair in @pairs { pair.from.char == pair.to.char }) and every gone in @spare {
     every new in @missing { gone.char != new.char }
   }
@@ -34,19 +34,49 @@ spec fn Matching.joins_identical_letters(self) -> Bool {
 
 // `kept` are the pairs that stay on the baseline. The others get the shortest trips that are left.
 pub fn match_letters(before: Phrase, after: Phrase, kept: [Pair]) -> Matching {
+  proved require is_common_sequence(kept, before.letters, after.letters)
   claim result.accounts_for(before.letters, after.letters) and result.joins_identical_letters()
   claim if is_anagram(before.letters, after.letters) {
     result.spare.is_empty() and result.missing.is_empty()
   }
 
+  claim kept.is_prefix_of(result.pairs)
+
+  var sources = copy before.letters, targets = copy after.letters
+  for done, pair in kept {
+    invariant every letter: Letter {
+      kept[..done].count(each => each.from == letter) + sources.count_of(letter)
+          == before.letters.count_of(letter)
+        and kept[..done].count(each => each.to == letter) + targets.count_of(letter)
+          == after.letters.count_of(letter)
+    }
+
+    invariant every char: Char {
+      count_char(sources, char) - count_char(targets, char)
+        == count_char(before.letters, char) - count_char(after.letters, char)
+    }
+
+    // No letter is kept twice, so neither of these panics.
+    prove sources.has(pair.from) and targets.has(pair.to) by {
+      prove kept[..done].count(each => each.from == pair.from) == 0
+      prove kept[..done].count(each => each.to == pair.to) == 0
+    }
+
+    _ = sources.remove(sources.find(pair.from) else panic("a letter is kept twice"))
+    _ = targets.remove(targets.find(pair.to) else panic("a letter is kept twice"))
+  }
+
   // The wishes only decide the order of the letters, so the claims don't depend on them.
-  wishes = kept + shortest_trips(before, after, kept)
+  line_shift = kept.first().map(pair => pair.to.line - pair.from.line) else 0
+  wishes = shortest_trips(sources, targets, line_shift)
   from_rank = Map.of_pairs(List.filled_by(wishes.size, rank => (wishes[rank].from, rank)))
   to_rank = Map.of_pairs(List.filled_by(wishes.size, rank => (wishes[rank].to, rank)))
-  sources = before.letters.sorted_by(letter => from_rank.get(letter) else wishes.size)
-  targets = after.letters.sorted_by(letter => to_rank.get(letter) else wishes.size)
+  others = pair_in_order(
+    sources.sorted_by(letter => from_rank.get(letter) else wishes.size),
+    targets.sorted_by(letter => to_rank.get(letter) else wishes.size),
+  )
 
-  pair_in_order(sources, targets)
+  Matching { ..others, pairs: kept + others.pairs }
 }
 
 // Pairs the first A with the first A, the second with the second, and so on.
@@ -78,10 +108,7 @@ fn pair_in_order(before: [Letter], after: [Letter]) -> Matching {
 }
 
 // Pairs the letters that weren't kept, one character at a time.
-fn shortest_trips(before: Phrase, after: Phrase, kept: [Pair]) -> List<Pair> {
-  sources = before.letters.filter(letter => not kept.any(pair => pair.from == letter))
-  targets = after.letters.filter(letter => not kept.any(pair => pair.to == letter))
-  line_shift = kept.first().map(pair => pair.to.line - pair.from.line) else 0
+fn shortest_trips(sources: [Letter], targets: [Letter], line_shift: Int) -> List<Pair> {
   Set.of(sources.map(letter => letter.char))
     .keys()
     .flat_map(
