@@ -4,16 +4,16 @@
 // above it. That clears the baselines, so the kept letters can slide. Then each hopper in turn gets
 // a route, and last the missing letters arrive. Every move starts as soon as it can without meeting
 // a letter that was planned before it. At worst that's when all of those have stopped.
-part hopping
+part hopping, proofs/choreography
 
 import ./geometry { Point }
 import ./layout { Letter, Phrase }
-import ./matching
+import ./matching { Matching, is_anagram }
 import ./motion { Track }
 import ./routes
 import ./scene { Actor, Errand, Pose, Scene, Tint }
-import ./stage { Stage }
-import ./subsequence { Pair }
+import ./stage { Stage, is_at_rest, show_just }
+import ./subsequence { Kept, Pair }
 import ./traffic { Presence, Span, Traffic, Traveler, Window }
 
 // How long the lines take to move apart, and to close up again.
@@ -22,70 +22,193 @@ const spreading_ticks = 12
 // How long a letter takes to change color.
 const tinting_ticks = 4
 
-// One letter's share of the change. It has no `from` if it arrives, and no `to` if it leaves.
-data Part { who: Traveler, char: Char, from: Letter?, to: Letter?, track: Track }
+// What becomes of one letter. It has no `from` if it arrives, and no `to` if it leaves.
+data Role { from: Letter?, to: Letter? }
+
+// One letter's share of the change.
+data Part { who: Traveler, char: Char, role: Role, track: Track }
 
 type Plan { stage: Stage, traffic: Traffic, parts: List<Part> }
+  claim every id, part in @parts { part.who.id == id and part.suits_its_role() }
 
-pub fn change(before: Phrase, after: Phrase, lane: Int) -> Scene {
-  change_with(before, after, lane, (edit plan, hoppers) => plan.route(hoppers))
+spec fn Role.is_in(self, matched: Matching) -> Bool {
+  match (@from, @to) {
+    (some(from), some(to)) => matched.pairs.has(Pair { from, to })
+    (some(from), none) => matched.spare.has(from)
+    (none, some(to)) => matched.missing.has(to)
+    (none, none) => false
+  }
 }
 
-fn change_with(before: Phrase, after: Phrase, lane: Int, route: fn(edit Plan, [Int])) -> Scene {
+// The actor starts and ends at rest as the role's letters. If it has both, it never fades.
+spec fn plays(actor: Actor, role: Role, before: Phrase, after: Phrase, lane: Int) -> Bool {
+  actor.poses.size > 0
+    and (if role.from is some(from) {
+      is_at_rest(actor.sight(0), from, before, lane)
+    } else {
+      actor.arrives()
+    })
+    and (if role.to is some(to) {
+      is_at_rest(actor.sight(actor.poses.size - 1), to, after, lane)
+    } else {
+      actor.leaves()
+    })
+    and (role.from is none or role.to is none or actor.is_solid())
+}
+
+// Every role is played, and no actor does anything else.
+spec fn keeps_to(
+  played: Scene,
+  matched: Matching,
+  before: Phrase,
+  after: Phrase,
+  lane: Int,
+) -> Bool {
+  (every role: Role {
+    if role.is_in(matched) {
+      any actor in played.actors { plays(actor, role, before, after, lane) }
+    }
+  })
+    and every actor in played.actors {
+      any role: Role {
+        role.is_in(matched) and plays(actor, role, before, after, lane)
+      }
+    }
+}
+
+pub fn change(before: Phrase, after: Phrase, lane: Int) -> Scene {
+  claim keeps_to(
+    result,
+    matching.match_letters(before, after, subsequence.keep(before, after).pairs),
+    before,
+    after,
+    lane,
+  )
+  claim show_just(result.sights(0), before, lane)
+  claim show_just(result.sights(result.last_tick), after, lane)
+
+  // A letter is solid all the way, unless it leaves or arrives. None leaves while its like arrives.
+  claim every actor in result.actors { actor.is_solid() or actor.leaves() or actor.arrives() }
+  claim every gone in result.actors {
+    every new in result.actors {
+      if gone.leaves() and new.arrives() { gone.char != new.char }
+    }
+  }
+
+  claim if is_anagram(before.letters, after.letters) {
+    every actor in result.actors { actor.is_solid() }
+  }
+
   kept = subsequence.keep(before, after)
   matched = matching.match_letters(before, after, kept.pairs)
-  (slides, hops) = (kept.pairs, matched.pairs[kept.pairs.size..])
-  needs_lanes = hops.size + matched.spare.size + matched.missing.size > 0
-  var plan = Plan {
+  var plan = Plan(before, after, kept, matched, lane)
+  hoppers = plan.clear_and_slide(kept, matched)
+  plan.route(hoppers)
+  plan.bring_in(matched.missing)
+  prove every role: Role { plan.roles().has(role) == role.is_in(matched) }
+  played = plan.perform(before, after)
+  proof performs_the_matching(played, plan.roles(), matched, before, after, lane)
+  proof starts_at_rest(played, matched, before, after, lane)
+  proof ends_at_rest(played, matched, before, after, lane)
+  played
+}
+
+fn Plan.new(before: Phrase, after: Phrase, kept: Kept, matched: Matching, lane: Int) -> Plan {
+  needs_lanes = matched.pairs.size + matched.spare.size + matched.missing.size > kept.pairs.size
+  Plan {
     stage: Stage(before, after, kept.line_shift, lane, needs_lanes),
     traffic: Traffic(),
     parts: [],
   }
+}
 
-  plan.drop_out(matched.spare)
-  hoppers = plan.perch(hops)
-  plan.slide(slides)
-  route(edit plan, hoppers)
-  plan.bring_in(matched.missing)
-  plan.perform(before, after)
+// Plans all that comes before the hoppers' routes, and returns their ids.
+fn Plan.clear_and_slide(edit self, kept: Kept, matched: Matching) -> List<Int> {
+  proved require @parts.is_empty(), kept.pairs.is_prefix_of(matched.pairs)
+  claim @stage == old @stage
+  claim every role: Role {
+    @roles().has(role) == (role.from is not none and role.is_in(matched))
+  }
+
+  @drop_out(matched.spare)
+  hoppers = @perch(matched.pairs[kept.pairs.size..])
+  @slide(kept.pairs)
+  hoppers
 }
 
 // The ticks between one letter's start and the next's. A crowd gets going more quickly.
 fn stagger(count: Int) -> Int { (24 / (count + 1)).clamp(1, 4) }
 
 fn Plan.drop_out(edit self, spare: [Letter]) {
-  for turn, letter in spare.sorted_by(letter => letter.x) {
+  claim @stage == old @stage
+  claim every role: Role {
+    @roles().has(role) == ((old self).roles().has(role) or role.drops(spare))
+  }
+
+  ordered = spare.sorted_by(letter => letter.x)
+  for turn, letter in ordered {
+    invariant @stage == old @stage
+    invariant every role: Role {
+      @roles().has(role) == ((old self).roles().has(role) or role.drops(ordered[..turn]))
+    }
+
     source = @stage.source(letter)
     points = motion.through([source, @stage.below(source, 1)], 0)
-    _ = @add(letter, letter, none, Track { start: turn * stagger(spare.size), points })
+    _ = @add(Role { from: letter, to: none }, Track { start: turn * stagger(spare.size), points })
   }
 }
 
 // Returns the hoppers' ids.
 fn Plan.perch(edit self, hops: [Pair]) -> List<Int> {
+  claim @stage == old @stage
+  claim every role: Role {
+    @roles().has(role) == ((old self).roles().has(role) or role.joins(hops))
+  }
+
+  ordered = hops.sorted_by(pair => pair.from.x)
   var ids = List<Int>()
-  for turn, pair in hops.sorted_by(pair => pair.from.x) {
+  for turn, pair in ordered {
+    invariant @stage == old @stage
+    invariant every role: Role {
+      @roles().has(role) == ((old self).roles().has(role) or role.joins(ordered[..turn]))
+    }
+
     source = @stage.source(pair.from)
     points = motion.through([source, @stage.below(source, -1)], 0)
-    ids.push(@add(pair.from, pair.from, pair.to, Track {
-      start: turn * stagger(hops.size),
-      points,
-    }))
+    ids.push(
+      @add(
+        Role { from: pair.from, to: pair.to },
+        Track { start: turn * stagger(hops.size), points },
+      )
+    )
   }
 
   ids
 }
 
 fn Plan.slide(edit self, slides: [Pair]) {
+  claim @stage == old @stage
+  claim every role: Role {
+    @roles().has(role) == ((old self).roles().has(role) or role.joins(slides))
+  }
+
   // The kept letters stay in order, so the way clears for each if those in front of it go first.
   ordered =
     slides.sorted_by(pair => if pair.to.x > pair.from.x { -pair.from.x } else { pair.from.x })
   var ids = List<Int>()
-  for pair in ordered {
-    ids.push(@add(pair.from, pair.from, pair.to, Track.still(@stage.source(pair.from))))
+  for turn, pair in ordered {
+    invariant @stage == old @stage
+    invariant every role: Role {
+      @roles().has(role) == ((old self).roles().has(role) or role.joins(ordered[..turn]))
+    }
+
+    ids.push(@add(Role { from: pair.from, to: pair.to }, Track.still(@stage.source(pair.from))))
   }
 
+  spec roles = @roles()
   for id in ids {
+    invariant @stage == old @stage and @roles() == roles
+
     points = motion.through([@parts[id].track.at(0), @target(id)], 0)
     @retrack(id, @soonest(id, points, Window {}) else panic("a baseline never clears"))
   }
@@ -93,33 +216,46 @@ fn Plan.slide(edit self, slides: [Pair]) {
 
 // They come down into their places as the other letters are settling.
 fn Plan.bring_in(edit self, missing: [Letter]) {
+  claim @stage == old @stage
+  claim every role: Role {
+    @roles().has(role) == ((old self).roles().has(role) or role.brings(missing))
+  }
+
+  ordered = missing.sorted_by(letter => letter.x)
   var earliest = @last_tick() * 2 / 3
-  for letter in missing.sorted_by(letter => letter.x) {
+  for turn, letter in ordered {
+    invariant @stage == old @stage
+    invariant every role: Role {
+      @roles().has(role) == ((old self).roles().has(role) or role.brings(ordered[..turn]))
+    }
+
     target = @stage.target(letter)
     points = motion.through([@stage.below(target, -1), target], 0)
-    id = @add(letter, none, letter, Track { start: earliest, points })
+    id = @add(Role { from: none, to: letter }, Track { start: earliest, points })
     track = @soonest(id, points, Window { since: earliest }) else panic("a place never clears")
     earliest = track.start + stagger(missing.size)
     @retrack(id, track)
   }
 }
 
-fn Plan.add(edit self, letter: Letter, from: Letter?, to: Letter?, track: Track) -> Int {
-  presence: Presence = if from is none {
-    :arriving
-  } else if to is none {
-    :leaving
-  } else {
-    :staying
+fn Plan.add(edit self, role: Role, track: Track) -> Int {
+  claim @stage == old @stage and @roles() == (old self).roles() + [role]
+
+  (letter, presence): (Letter, Presence) = match (role.from, role.to) {
+    (some(from), some(_)) => (from, :staying)
+    (some(from), none) => (from, :leaving)
+    (none, to) => (to else panic("a role has no letter"), :arriving)
   }
 
   who = Traveler { id: @parts.size, box: letter.box, presence }
   @traffic.book(who, track)
-  @parts.push(Part { who, char: letter.char, from, to, track })
+  @parts.push(Part { who, char: letter.char, role, track })
   who.id
 }
 
 fn Plan.retrack(edit self, id: Int, track: Track) {
+  claim @stage == old @stage and @roles() == (old self).roles()
+
   @traffic.book(@parts[id].who, track)
   @parts[id].track = track
 }
@@ -129,17 +265,23 @@ fn Plan.soonest(self, id: Int, points: [Point], window: Window) -> Track? {
 }
 
 fn Plan.target(self, id: Int) -> Point {
-  @stage.target(@parts[id].to else panic("a letter that leaves has no target"))
+  @stage.target(@parts[id].role.to else panic("a letter that leaves has no target"))
 }
 
 fn Plan.last_tick(self) -> Int { @parts.map(part => part.track.end()).max() else 0 }
 
 // Writes out every pose, with the lines moving apart before the tracks and closing up after them.
 fn Plan.perform(self, before: Phrase, after: Phrase) -> Scene {
+  proved require every part in @parts { part.role.joins_twins() }
+  claim result.actors.size == @parts.size
+  claim every id, part in @parts {
+    plays(result.actors[id], part.role, before, after, @stage.lane)
+  }
+
   last_tick = max(@last_tick(), 1)
   openings = @parts.map(
     part => (
-      part.from.map(letter => stage.resting_place(letter, before, @stage.lane))
+      part.role.from.map(letter => stage.resting_place(letter, before, @stage.lane))
         else part.track.at(0),
       part.track.at(0),
     )
@@ -147,7 +289,7 @@ fn Plan.perform(self, before: Phrase, after: Phrase) -> Scene {
   closings = @parts.map(
     part => (
       part.track.at(last_tick),
-      part.to.map(letter => stage.resting_place(letter, after, @stage.lane))
+      part.role.to.map(letter => stage.resting_place(letter, after, @stage.lane))
         else part.track.at(last_tick),
     )
   )
@@ -167,6 +309,11 @@ fn Plan.perform(self, before: Phrase, after: Phrase) -> Scene {
 
 // Moves every letter at once, and takes no time if they're all in place already.
 fn in_unison(moves: [(Point, Point)]) -> List<List<Point>> {
+  claim result.size == moves.size
+  claim every id, points in result {
+    points.first() == moves[id].0 and points.last() == moves[id].1
+  }
+
   is_needed = moves.any(((from, to)) => from != to)
   moves.map(((from, to)) => if is_needed {
     motion.glide(from, to, spreading_ticks)
@@ -176,6 +323,24 @@ fn in_unison(moves: [(Point, Point)]) -> List<List<Point>> {
 }
 
 fn Part.pose(self, tick: Int, at: Point) -> Pose {
+  claim result.at == at
+  claim if @who.presence is :staying { result.opacity == 100 }
+  claim if tick <= @track.start {
+    if @who.presence is :arriving {
+      result.opacity == 0
+    } else {
+      result.opacity == 100 and result.tint is none
+    }
+  }
+
+  claim if tick >= @track.start + @track.points.size - 1 {
+    if @who.presence is :leaving {
+      result.opacity == 0
+    } else {
+      result.opacity == 100 and result.tint is none
+    }
+  }
+
   // A letter stays solid for most of its fall, and is solid for most of its descent.
   ticks = @track.points.size - 1
   done = (tick - @track.start).clamp(0, ticks)

@@ -75,10 +75,12 @@ test "awkward changes" {
 test "the route of last resort works for every letter" (a: Keys, b: Keys) {
   (before, after) = (phrase(typed(a + b)), phrase(typed(b.reversed() + a)))
   lane = stage.lane_height([before, after])
-  played = change_with(before, after, lane, (edit plan, hoppers) => {
-    for id in hoppers { plan.send_by_the_margin(id) }
-  })
-
+  kept = subsequence.keep(before, after)
+  matched = matching.match_letters(before, after, kept.pairs)
+  var plan = Plan(before, after, kept, matched, lane)
+  for id in plan.clear_and_slide(kept, matched) { plan.send_by_the_margin(id) }
+  plan.bring_in(matched.missing)
+  played = plan.perform(before, after)
   expect showing(played, played.last_tick) == at_rest(after, lane)
 }
 

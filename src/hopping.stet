@@ -12,6 +12,8 @@ const round_count = 3
 const moving_cost = 2
 
 fn Plan.route(edit self, hoppers: [Int]) {
+  claim @stage == old @stage and @roles() == (old self).roles()
+
   var waiting = hoppers.sorted_by(id => @parts[id].track.at(0).distance(@target(id)))
   while not waiting.is_empty() {
     // A letter that has no route yet may get one when others have left their perches.
@@ -31,6 +33,8 @@ fn Plan.route(edit self, hoppers: [Int]) {
 }
 
 fn Plan.send_by_the_margin(edit self, id: Int) {
+  claim @stage == old @stage and @roles() == (old self).roles()
+
   rise = @parts[id].track
   corners = routes.by_the_margin(@stage, @parts[id].who.box, rise.at(0), @target(id))
   flight = @soonest(id, motion.through(corners, 0), Window { since: rise.end() })
@@ -39,6 +43,8 @@ fn Plan.send_by_the_margin(edit self, id: Int) {
 
 // Gives the hopper the best track that's free. Returns false if none is better than the one it has.
 fn Plan.improve(edit self, id: Int, hoppers: [Int]) -> Bool {
+  claim @stage == old @stage and @roles() == (old self).roles()
+
   Part { who, track: current, .. } = @parts[id]
   (source, target) = (current.at(0), @target(id))
   has_route = current.at(current.end()) == target

@@ -20,6 +20,9 @@ pub type Phrase {
   claim every letter in @letters { 0 <= letter.line < @line_count and letter.box.has_area() }
   claim in_reading_order(@letters)
 
+  // Each letter takes up the box that its ink is in.
+  claim every letter in @letters { font.glyph(letter.char)?.box == letter.box }
+
 pub data NoGlyph { char: Char }
 
 data Word { spaces_before: Int, chars: [Char] }
@@ -57,11 +60,6 @@ pub fn typeset(text: Str, width: Int) -> Phrase {
   // A phrase is only refused for a character that the font lacks.
   claim if fails {
     any char in letters_of(unicode.nfc(text).char_list()) { font.glyph(char) is none }
-  }
-
-  // Each letter takes up the box that its ink is in.
-  claim if succeeds {
-    every letter in result.letters { font.glyph(letter.char)?.box == letter.box }
   }
 
   // An accented letter is one letter, whether it was typed as one character or as two.

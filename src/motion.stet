@@ -2,7 +2,7 @@
 import ./geometry { Point }
 
 // The letter waits at its first point until `start`, and stays at its last one afterward.
-pub data Track { start: Int, points: List<Point> } where points.size > 0
+pub data Track { start: Int, points: List<Point> } where start >= 0, points.size > 0
 
 pub fn Track.still(at: Point) -> Track { Track { start: 0, points: [at] } }
 
@@ -23,6 +23,11 @@ data Leg { from: Point, to: Point, start: Int, ticks: Int }
 
 // How far the leg has moved the letter by this tick. It speeds up and slows down smoothly.
 fn Leg.progress(self, tick: Int) -> Point {
+  claim if @ticks > 0 and tick <= @start { result.x == 0 and result.y == 0 }
+  claim if @ticks > 0 and tick >= @start + @ticks {
+    result.x == @to.x - @from.x and result.y == @to.y - @from.y
+  }
+
   done = (tick - @start).clamp(0, @ticks)
   part = done * done * (3 * @ticks - 2 * done)
   whole = @ticks.pow(3)
@@ -53,8 +58,13 @@ pub fn through(corners: [Point], rounding: Int) -> List<Point> {
 // Goes straight there in the time that's given.
 pub fn glide(from: Point, to: Point, ticks: Int) -> List<Point> {
   require ticks > 0
+  claim result.size == ticks + 1 and result[0] == from and result[ticks] == to
 
-  follow(from, [Leg { from, to, start: 0, ticks }])
+  leg = Leg { from, to, start: 0, ticks }
+  List.filled_by(ticks + 1, tick => {
+    moved = leg.progress(tick)
+    Point { x: from.x + moved.x, y: from.y + moved.y }
+  })
 }
 
 // A longer leg is taken faster, so that a short one isn't a twitch and a long one doesn't drag.

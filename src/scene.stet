@@ -13,6 +13,23 @@ pub type Errand = over | under | leaving | arriving
 // An actor has one character for the whole scene, and a pose for every tick.
 pub data Actor { char: Char, box: Rect, poses: List<Pose> }
 
+// What a viewer has of one letter at one moment.
+pub data Sight { char: Char, box: Rect, pose: Pose }
+
+pub spec fn Actor.sight(self, tick: Int) -> Sight {
+  require 0 <= tick < @poses.size
+
+  Sight { char: @char, box: @box, pose: @poses[tick] }
+}
+
+pub spec fn Actor.is_solid(self) -> Bool {
+  every pose in @poses { pose.opacity == 100 }
+}
+
+pub spec fn Actor.arrives(self) -> Bool { @poses.first()?.opacity == 0 }
+
+pub spec fn Actor.leaves(self) -> Bool { @poses.last()?.opacity == 0 }
+
 pub type Scene { pub readonly actors: List<Actor>, pub readonly last_tick: Size }
   claim every actor in @actors { actor.poses.size == @last_tick + 1 }
 
@@ -20,6 +37,12 @@ pub type Scene { pub readonly actors: List<Actor>, pub readonly last_tick: Size 
   claim every i in 0..@actors.size {
     every j in 0..i { never_overlap(@actors[i], @actors[j], @last_tick) }
   }
+
+pub spec fn Scene.sights(self, tick: Int) -> [Sight] {
+  require 0 <= tick <= @last_tick
+
+  @actors.map(actor => actor.sight(tick))
+}
 
 spec fn never_overlap(a: Actor, b: Actor, last_tick: Int) -> Bool {
   every tick in 0..min(last_tick, min(a.poses.size, b.poses.size) - 1) {
@@ -33,6 +56,10 @@ spec fn never_overlap(a: Actor, b: Actor, last_tick: Int) -> Bool {
 
 // Returns none if two letters might overlap, or if a pose is missing.
 pub fn Scene.checked(take actors: List<Actor>, last_tick: Size) -> Scene? {
+  claim if result is some(played) {
+    played.actors == old actors and played.last_tick == last_tick
+  }
+
   if last_tick == 0 or actors.any(actor => actor.poses.size != last_tick + 1) { return none }
   for i in 0..actors.size {
     for j in 0..i {

@@ -5,6 +5,7 @@
 import ./font
 import ./geometry { Point, Rect }
 import ./layout { Letter, Phrase }
+import ./scene { Sight }
 
 // The space between the letters of one lane and the next, which leaves room to round a corner.
 const clearance = 24
@@ -24,7 +25,33 @@ pub fn lane_height(phrases: [Phrase]) -> Int {
 
 // Where a letter stands while its phrase is at rest. The phrase is centered on the origin.
 pub fn resting_place(letter: Letter, phrase: Phrase, lane: Int) -> Point {
+  claim is_resting_place(result, letter, phrase, lane)
+
   Point { x: letter.x, y: letter.line * lane - (phrase.line_count - 1) * lane / 2 }
+}
+
+pub spec fn is_resting_place(at: Point, letter: Letter, phrase: Phrase, lane: Int) -> Bool {
+  at.x == letter.x and at.y + (phrase.line_count - 1) * lane / 2 == letter.line * lane
+}
+
+// The letter is in its place, solid, and in plain ink.
+pub spec fn is_at_rest(sight: Sight, letter: Letter, phrase: Phrase, lane: Int) -> Bool {
+  sight.char == letter.char
+    and sight.box == letter.box
+    and is_resting_place(sight.pose.at, letter, phrase, lane)
+    and sight.pose.opacity == 100
+    and sight.pose.tint is none
+}
+
+// Every letter of the phrase is at rest, and nothing else can be seen.
+pub spec fn show_just(sights: [Sight], phrase: Phrase, lane: Int) -> Bool {
+  (every letter in phrase.letters {
+    any sight in sights { is_at_rest(sight, letter, phrase, lane) }
+  })
+    and every sight in sights {
+      sight.pose.opacity <= 0
+        or any letter in phrase.letters { is_at_rest(sight, letter, phrase, lane) }
+    }
 }
 
 // The lines of both phrases stand in rows. No letter of either is left of `left` or right of

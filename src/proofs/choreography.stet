@@ -1,0 +1,95 @@
+part of choreography
+
+spec fn Plan.roles(self) -> [Role] { @parts.map(part => part.role) }
+
+spec fn Role.drops(self, spare: [Letter]) -> Bool {
+  @from is some(from) and @to is none and spare.has(from)
+}
+
+spec fn Role.brings(self, missing: [Letter]) -> Bool {
+  @from is none and @to is some(to) and missing.has(to)
+}
+
+spec fn Role.joins(self, pairs: [Pair]) -> Bool {
+  @from is some(from) and @to is some(to) and pairs.has(Pair { from, to })
+}
+
+spec fn Role.joins_twins(self) -> Bool {
+  if @from is some(from) and @to is some(to) {
+    from.char == to.char and from.box == to.box
+  } else {
+    true
+  }
+}
+
+spec fn Part.suits_its_role(self) -> Bool {
+  (@role.from else @role.to) is some(letter)
+    and @char == letter.char
+    and @who.box == letter.box
+    and (@who.presence is :arriving) == (@role.from is none)
+    and (@who.presence is :leaving) == (@role.to is none)
+}
+
+proof fn performs_the_matching(
+  played: Scene,
+  roles: [Role],
+  matched: Matching,
+  before: Phrase,
+  after: Phrase,
+  lane: Int,
+) {
+  require every role: Role { roles.has(role) == role.is_in(matched) }
+  require played.actors.size == roles.size
+  require every id, role in roles { plays(played.actors[id], role, before, after, lane) }
+  claim keeps_to(played, matched, before, after, lane)
+}
+
+proof fn starts_at_rest(
+  played: Scene,
+  matched: Matching,
+  before: Phrase,
+  after: Phrase,
+  lane: Int,
+) {
+  require matched.accounts_for(before.letters, after.letters)
+  require keeps_to(played, matched, before, after, lane)
+  claim show_just(played.sights(0), before, lane)
+
+  sights = played.sights(0)
+  prove every letter in before.letters {
+    any sight in sights { is_at_rest(sight, letter, before, lane) }
+  } by {
+    role = Role { from: letter, to: matched.pairs.first_where(pair => pair.from == letter)?.to }
+    prove before.letters.count_of(letter) > 0
+    prove role.is_in(matched)
+    if played.actors.find_where(actor => plays(actor, role, before, after, lane)) is some(id) {
+      prove is_at_rest(sights[id], letter, before, lane)
+    }
+  }
+
+  prove every role: Role {
+    if role.is_in(matched) and role.from is some(letter) { before.letters.has(letter) }
+  }
+}
+
+proof fn ends_at_rest(played: Scene, matched: Matching, before: Phrase, after: Phrase, lane: Int) {
+  require matched.accounts_for(before.letters, after.letters)
+  require keeps_to(played, matched, before, after, lane)
+  claim show_just(played.sights(played.last_tick), after, lane)
+
+  sights = played.sights(played.last_tick)
+  prove every letter in after.letters {
+    any sight in sights { is_at_rest(sight, letter, after, lane) }
+  } by {
+    role = Role { from: matched.pairs.first_where(pair => pair.to == letter)?.from, to: letter }
+    prove after.letters.count_of(letter) > 0
+    prove role.is_in(matched)
+    if played.actors.find_where(actor => plays(actor, role, before, after, lane)) is some(id) {
+      prove is_at_rest(sights[id], letter, after, lane)
+    }
+  }
+
+  prove every role: Role {
+    if role.is_in(matched) and role.to is some(letter) { after.letters.has(letter) }
+  }
+}
