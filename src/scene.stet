@@ -31,7 +31,8 @@ pub spec fn Actor.arrives(self) -> Bool { @poses.first()?.opacity == 0 }
 pub spec fn Actor.leaves(self) -> Bool { @poses.last()?.opacity == 0 }
 
 pub type Scene { pub readonly actors: List<Actor>, pub readonly last_tick: Size }
-  claim every actor in @actors { actor.poses.size == @last_tick + 1 }
+  claim @last_tick > 0
+  claim every actor in @actors { actor.poses.size == @last_tick + 1 and actor.box.has_area() }
 
   // Letters never overlap, at a tick or at any moment between two.
   claim every i in 0..@actors.size {
@@ -46,21 +47,46 @@ pub spec fn Scene.sights(self, tick: Int) -> [Sight] {
 
 spec fn never_overlap(a: Actor, b: Actor, last_tick: Int) -> Bool {
   every tick in 0..min(last_tick, min(a.poses.size, b.poses.size) - 1) {
-    every part: Int, whole: Int {
-      if 0 <= part <= whole and a.shows_after(tick) and b.shows_after(tick) {
-        not geometry.overlap_at(a.sweep(tick), b.sweep(tick), part, whole)
-      }
-    }
+    never_meet(a.step(tick), b.step(tick))
   }
 }
 
-// Returns none if two letters might overlap, or if a pose is missing.
+// A letter's steady move from one pose to the next.
+pub data Step { box: Rect, from: Pose, to: Pose }
+
+pub spec fn Actor.step(self, tick: Int) -> Step {
+  require 0 <= tick < @poses.size - 1
+
+  Step { box: @box, from: @poses[tick], to: @poses[tick + 1] }
+}
+
+spec fn Step.shows(self) -> Bool { @from.opacity > 0 or @to.opacity > 0 }
+
+// Whether the boxes overlap when part/whole of the step has passed.
+spec fn overlap_at(a: Step, b: Step, part: Int, whole: Int) -> Bool {
+  // How far b's origin is from a's, multiplied by `whole` to keep it exact.
+  x = (b.from.at.x - a.from.at.x) * (whole - part) + (b.to.at.x - a.to.at.x) * part
+  y = (b.from.at.y - a.from.at.y) * (whole - part) + (b.to.at.y - a.to.at.y) * part
+  (a.box.left - b.box.right) * whole < x < (a.box.right - b.box.left) * whole
+    and (a.box.top - b.box.bottom) * whole < y < (a.box.bottom - b.box.top) * whole
+}
+
+// If both letters can be seen during the step, they overlap at no moment of it.
+pub spec fn never_meet(a: Step, b: Step) -> Bool {
+  opaque
+  every part: Int, whole: Int {
+    if 0 <= part <= whole and a.shows() and b.shows() { not overlap_at(a, b, part, whole) }
+  }
+}
+
+// Returns none if two letters might overlap, if a pose is missing, or if a box is empty.
 pub fn Scene.checked(take actors: List<Actor>, last_tick: Size) -> Scene? {
   claim if result is some(played) {
     played.actors == old actors and played.last_tick == last_tick
   }
 
   if last_tick == 0 or actors.any(actor => actor.poses.size != last_tick + 1) { return none }
+  if actors.any(actor => actor.box.width() <= 0 or actor.box.height() <= 0) { return none }
   for i in 0..actors.size {
     for j in 0..i {
       if not keep_apart(actors[i], actors[j], last_tick) { return none }
@@ -80,6 +106,8 @@ fn keep_apart(a: Actor, b: Actor, last_tick: Size) -> Bool {
         and not geometry.stay_apart(a.sweep(tick), b.sweep(tick)) {
       return false
     }
+
+    prove never_meet(a.step(tick), b.step(tick))
   }
 
   true

@@ -30,3 +30,8 @@ test "a letter counts until it has faded completely" {
 test "every actor needs a pose for every tick" {
   expect Scene.checked([square([(0, 0, 100), (0, 0, 100)])], 2) is none
 }
+
+test "a letter can't slip past the check by having an empty box" {
+  still = square([(0, 0, 100), (0, 0, 100)])
+  expect Scene.checked([Actor { ..still, box: Rect { ..still.box, right: 0 } }], 1) is none
+}
