@@ -11,7 +11,8 @@ expect film_of(["CAT", "CAR"]).lives.map(life => "{life.char}").sorted().join(""
 test "every letter's keys run in order through the whole film" (a: samples.Keys, b: samples.Keys) {
   film = film_of([typed(a), typed(b), typed(a.reversed())])
   for life in film.lives {
-    expect life.keys[0].time == 0s and life.last_key().time == film.length
-    for i in 1..life.keys.size { expect life.keys[i - 1].time < life.keys[i].time }
+    keys = film.keys(life)
+    expect keys[0].time == 0s and keys[keys.size - 1].time == film.length()
+    for i in 1..keys.size { expect keys[i - 1].time < keys[i].time }
   }
 }

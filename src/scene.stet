@@ -1,4 +1,6 @@
 // One phrase changing into the next, tick by tick. A Scene can't be made if its letters overlap.
+part proofs/scene
+
 import ./geometry { Point, Rect, Sweep }
 
 pub const tick_time = 50ms
@@ -45,7 +47,7 @@ pub spec fn Scene.sights(self, tick: Int) -> [Sight] {
   @actors.map(actor => actor.sight(tick))
 }
 
-spec fn never_overlap(a: Actor, b: Actor, last_tick: Int) -> Bool {
+pub spec fn never_overlap(a: Actor, b: Actor, last_tick: Int) -> Bool {
   every tick in 0..min(last_tick, min(a.poses.size, b.poses.size) - 1) {
     never_meet(a.step(tick), b.step(tick))
   }
@@ -60,7 +62,7 @@ pub spec fn Actor.step(self, tick: Int) -> Step {
   Step { box: @box, from: @poses[tick], to: @poses[tick + 1] }
 }
 
-spec fn Step.shows(self) -> Bool { @from.opacity > 0 or @to.opacity > 0 }
+pub spec fn Step.shows(self) -> Bool { @from.opacity > 0 or @to.opacity > 0 }
 
 // Whether the boxes overlap when part/whole of the step has passed.
 spec fn overlap_at(a: Step, b: Step, part: Int, whole: Int) -> Bool {

@@ -12,15 +12,32 @@ const clearance = 24
 
 // A lane is tall enough for any letter of any of the phrases.
 pub fn lane_height(phrases: [Phrase]) -> Int {
+  claim every phrase in phrases { fits_in_a_lane(phrase, result) }
+
   var top = -font.capital_height, bottom = 0
-  for phrase in phrases {
-    for letter in phrase.letters {
+  for at, phrase in phrases {
+    invariant every done in phrases[..at] { lie_between(done.letters, top, bottom) }
+
+    for count, letter in phrase.letters {
+      invariant every done in phrases[..at] { lie_between(done.letters, top, bottom) }
+      invariant lie_between(phrase.letters[..count], top, bottom)
+
       top = min(top, letter.box.top)
       bottom = max(bottom, letter.box.bottom)
     }
   }
 
   bottom - top + clearance
+}
+
+spec fn lie_between(letters: [Letter], top: Int, bottom: Int) -> Bool {
+  every letter in letters { top <= letter.box.top and letter.box.bottom <= bottom }
+}
+
+pub spec fn fits_in_a_lane(phrase: Phrase, lane: Int) -> Bool {
+  every a in phrase.letters {
+    every b in phrase.letters { a.box.bottom - b.box.top < lane }
+  }
 }
 
 // Where a letter stands while its phrase is at rest. The phrase is centered on the origin.

@@ -21,7 +21,7 @@ table color_of(errand: Errand) -> Color {
 // A viewer that doesn't animate shows the first phrase.
 pub fn render(shot: Film) -> Text {
   view = shot.extent().grown(padding)
-  letters = shot.lives.map(life => letter(life, shot.length)).join("")
+  letters = shot.lives.map(life => letter(life, shot.keys(life), shot.length())).join("")
 
   // The title is the only part that holds the user's text, and so the only one that needs escaping.
   title: Html = "<title>{shot.title}</title>"
@@ -36,10 +36,10 @@ pub fn render(shot: Film) -> Text {
     """
 }
 
-fn letter(life: Life, length: Duration) -> Text {
-  places = Timeline(life.keys, length, key => "{key.pose.at.x} {key.pose.at.y}")
-  opacities = Timeline(life.keys, length, key => fraction(key.pose.opacity, 100, 2))
-  colors = Timeline(life.keys, length, key => hex(tinted(key.pose.tint)))
+fn letter(life: Life, keys: [Key], length: Duration) -> Text {
+  places = Timeline(keys, length, key => "{key.pose.at.x} {key.pose.at.y}")
+  opacities = Timeline(keys, length, key => fraction(key.pose.opacity, 100, 2))
+  colors = Timeline(keys, length, key => hex(tinted(key.pose.tint)))
   animations = places.element(`animateTransform attributeName="transform" type="translate"`, length)
     + opacities.element(`animate attributeName="opacity"`, length)
     + colors.element(`animate attributeName="stroke"`, length)

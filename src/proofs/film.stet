@@ -1,0 +1,156 @@
+part of film
+
+spec fn arrivals(played: Scene) -> [Actor] {
+  played.actors.filter(actor => actor.poses[0].opacity <= 0)
+}
+
+// The life ends with the actor's poses.
+spec fn Life.ends_as(self, actor: Actor, start: Int) -> Bool {
+  @follows(actor, start)
+    and @first_frame <= start
+    and @first_frame + @poses.size == start + actor.poses.size
+}
+
+// Nothing about the letter differs up to frame `last`.
+spec fn Life.matches(self, earlier: Life, last: Int) -> Bool {
+  @char == earlier.char
+    and @box == earlier.box
+    and every frame in 0..last + 1 { @at(frame) == earlier.at(frame) }
+}
+
+spec fn is_carried_on(earlier: Life, life: Life, played: Scene, start: Int) -> Bool {
+  if earlier.at(start).opacity <= 0 { return life == earlier }
+  life.matches(earlier, start) and any actor in played.actors { life.ends_as(actor, start) }
+}
+
+spec fn are_joined(earlier: [Life], lives: [Life], played: Scene, start: Int) -> Bool {
+  lives.size == earlier.size + arrivals(played).size
+    and (every id in 0..earlier.size { is_carried_on(earlier[id], lives[id], played, start) })
+    and every id in earlier.size..lives.size {
+      lives[id].first_frame == start
+        and lives[id].ends_as(arrivals(played)[id - earlier.size], start)
+    }
+}
+
+proof fn rest_apart(lives: [Life], phrase: Phrase, lane: Int) {
+  require stage.fits_in_a_lane(phrase, lane), lives.size == phrase.letters.size
+  require every id, life in lives {
+    life.poses.size == 1 and is_at_rest(life.sight(0), phrase.letters[id], phrase, lane)
+  }
+
+  claim are_apart(lives, 0)
+
+  prove every i in 0..lives.size {
+    every j in 0..i {
+      never_meet(lives[j].step(0), lives[i].step(0))
+        and never_meet(lives[i].step(0), lives[j].step(0))
+    }
+  } by {
+    (a, b) = (phrase.letters[j], phrase.letters[i])
+    prove if a.line < b.line { b.line * lane - a.line * lane >= lane }
+    scene.still_and_apart(lives[j].step(0), lives[i].step(0))
+    scene.meeting_is_mutual(lives[j].step(0), lives[i].step(0))
+  }
+}
+
+// Two actors that never overlap are apart in the film, at every frame from the scene's start.
+proof fn followers_stay_apart(
+  a: Life,
+  b: Life,
+  first: Actor,
+  second: Actor,
+  last_tick: Int,
+  start: Int,
+  frame: Int,
+) {
+  require last_tick > 0, first.poses.size == last_tick + 1, second.poses.size == last_tick + 1
+  require a.ends_as(first, start), b.ends_as(second, start), never_overlap(first, second, last_tick)
+  require start <= frame <= start + last_tick
+  claim never_meet(a.step(frame), b.step(frame)) and never_meet(b.step(frame), a.step(frame))
+
+  tick = min(frame - start, last_tick - 1)
+  prove never_meet(first.step(tick), second.step(tick))
+  scene.stop_apart(first.step(tick), second.step(tick))
+  scene.meeting_is_mutual(a.step(frame), b.step(frame))
+}
+
+proof fn two_stay_apart(
+  earlier: [Life],
+  lives: [Life],
+  played: Scene,
+  start: Int,
+  i: Int,
+  j: Int,
+  frame: Int,
+) {
+  require start > 0, are_joined(earlier, lives, played, start)
+  require every life in earlier { life.fits(start) }
+  require every past in 0..start { are_apart(earlier, past) }
+  require 0 <= j < i < lives.size, 0 <= frame <= start + played.last_tick
+  claim never_meet(lives[i].step(frame), lives[j].step(frame))
+
+  (a, b) = (lives[i], lives[j])
+  scene.unseen_never_meets(a.step(frame), b.step(frame))
+  if frame < start {
+    if i < earlier.size {
+      prove are_apart(earlier, frame)
+      prove a.step(frame) == earlier[i].step(frame) and b.step(frame) == earlier[j].step(frame)
+    }
+  } else if j >= earlier.size {
+    followers_stay_apart(
+      a,
+      b,
+      arrivals(played)[i - earlier.size],
+      arrivals(played)[j - earlier.size],
+      played.last_tick,
+      start,
+      frame,
+    )
+  } else if played.actors.find_where(actor => a.ends_as(actor, start)) is some(first)
+      and played.actors.find_where(actor => b.ends_as(actor, start)) is some(second) {
+    // If both had one actor, they would have been standing in one place.
+    if i < earlier.size {
+      prove are_apart(earlier, start - 1)
+      scene.meets_itself(earlier[i].step(start - 1))
+    }
+
+    prove first != second
+    if first > second {
+      followers_stay_apart(
+        a,
+        b,
+        played.actors[first],
+        played.actors[second],
+        played.last_tick,
+        start,
+        frame,
+      )
+    } else {
+      followers_stay_apart(
+        b,
+        a,
+        played.actors[second],
+        played.actors[first],
+        played.last_tick,
+        start,
+        frame,
+      )
+    }
+  }
+}
+
+proof fn stay_apart(earlier: [Life], lives: [Life], played: Scene, start: Int) {
+  require start > 0, are_joined(earlier, lives, played, start)
+  require every life in earlier { life.fits(start) }
+  require every past in 0..start { are_apart(earlier, past) }
+  claim every life in lives { life.fits(start + played.last_tick + 1) }
+  claim every frame in 0..start + played.last_tick + 1 { are_apart(lives, frame) }
+
+  prove every frame in 0..start + played.last_tick + 1 {
+    every i in 0..lives.size {
+      every j in 0..i { never_meet(lives[i].step(frame), lives[j].step(frame)) }
+    }
+  } by {
+    two_stay_apart(earlier, lives, played, start, i, j, frame)
+  }
+}

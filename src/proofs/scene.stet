@@ -1,0 +1,45 @@
+part of scene
+
+pub proof fn meeting_is_mutual(a: Step, b: Step) {
+  claim never_meet(a, b) == never_meet(b, a)
+
+  prove every part: Int, whole: Int {
+    overlap_at(a, b, part, whole) == overlap_at(b, a, part, whole)
+  }
+}
+
+pub proof fn unseen_never_meets(a: Step, b: Step) {
+  claim if not (a.shows() and b.shows()) { never_meet(a, b) }
+}
+
+pub proof fn meets_itself(a: Step) {
+  claim if a.shows() and a.box.has_area() { not never_meet(a, a) }
+
+  prove if a.box.has_area() { overlap_at(a, a, 0, 1) }
+}
+
+// Two letters stand still, and the first is to the left of the second, or above it.
+pub proof fn still_and_apart(a: Step, b: Step) {
+  require a.from == a.to, b.from == b.to
+  require a.from.at.x + a.box.right <= b.from.at.x + b.box.left
+    or a.from.at.y + a.box.bottom <= b.from.at.y + b.box.top
+  claim never_meet(a, b)
+}
+
+// Letters that don't meet on their way can stay where they end up.
+pub proof fn stop_apart(a: Step, b: Step) {
+  require never_meet(a, b)
+  claim never_meet(Step { ..a, from: a.to }, Step { ..b, from: b.to })
+
+  (first, second) = (Step { ..a, from: a.to }, Step { ..b, from: b.to })
+  if first.shows() and second.shows() {
+    prove not overlap_at(a, b, 1, 1)
+    if a.to.at.x + a.box.right <= b.to.at.x + b.box.left
+        or a.to.at.y + a.box.bottom <= b.to.at.y + b.box.top {
+      still_and_apart(first, second)
+    } else {
+      still_and_apart(second, first)
+      meeting_is_mutual(first, second)
+    }
+  }
+}
