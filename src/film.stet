@@ -4,8 +4,9 @@ part proofs/film
 import ./choreography
 import ./geometry { Rect }
 import ./layout { Phrase }
+import ./matching { is_anagram }
 import ./scene { Actor, Pose, Scene, Sight, Step, never_meet, never_overlap }
-import ./stage { is_at_rest }
+import ./stage { is_at_rest, show_just }
 
 // The letter has its first pose until `first_frame`, and keeps its last one afterward.
 pub data Life { char: Char, box: Rect, first_frame: Size, poses: List<Pose> } where poses.size > 0
@@ -45,21 +46,111 @@ spec fn are_apart(lives: [Life], frame: Int) -> Bool {
   }
 }
 
+spec fn sights(lives: [Life], frame: Int) -> [Sight] { lives.map(life => life.sight(frame)) }
+
+// From frame `start`, each of the scene's actors is on the screen, and nothing else is.
+spec fn replay(lives: [Life], played: Scene, start: Int) -> Bool {
+  (every actor in played.actors {
+    any life in lives { life.follows(actor, start) }
+  })
+    and every life in lives {
+      life.is_hidden(start, start + played.last_tick)
+        or any actor in played.actors { life.follows(actor, start) }
+    }
+}
+
 spec fn Life.follows(self, actor: Actor, start: Int) -> Bool {
   @char == actor.char
     and @box == actor.box
     and every frame in start..start + actor.poses.size { @at(frame) == actor.poses[frame - start] }
 }
 
+spec fn Life.is_hidden(self, first: Int, last: Int) -> Bool {
+  every frame in first..last + 1 { @at(frame).opacity <= 0 }
+}
+
+spec fn Life.never_fades(self, first: Int, last: Int) -> Bool {
+  @is_hidden(first, last) or every frame in first..last + 1 { @at(frame).opacity == 100 }
+}
+
+// One phrase's share of the film, from frame `first` to frame `last`.
+spec data Passage { first: Int, last: Int, before: Phrase, after: Phrase, lane: Int, played: Scene }
+
+// The phrase rests, and then changes as was planned, and ends as the next phrase. If that's an
+// anagram, nothing enters or leaves.
+spec fn Passage.is_shown_by(self, lives: [Life]) -> Bool {
+  opaque
+  show_just(sights(lives, @first), @before, @lane)
+    and (every life in lives { life.at(@first + 1) == life.at(@first) })
+    and replay(lives, @played, @first + 1)
+    and @last == @first + 1 + @played.last_tick
+    and show_just(sights(lives, @last), @after, @lane)
+    and (not is_anagram(@before.letters, @after.letters)
+      or every life in lives { life.never_fades(@first, @last) })
+}
+
 // Each phrase rests for `hold`, and then changes into the next. The last changes into the first.
 pub fn shoot(phrases: [Phrase], hold: Duration) -> Film {
   require phrases.size > 0, hold > 0s
+  claim result.cues.size == phrases.size + 1
+    and result.cues[0] == 0
+    and result.cues[phrases.size] == result.times.size - 1
+  claim every n, before in phrases {
+    (after, lane) = (phrases[(n + 1) % phrases.size], stage.lane_height(phrases))
+    played = choreography.change(before, after, lane)
+    Passage {
+      first: result.cues[n],
+      last: result.cues[n + 1],
+      before,
+      after,
+      lane,
+      played,
+    }.is_shown_by(result.lives)
+  }
 
   lane = stage.lane_height(phrases)
   title = phrases.map(phrase => phrase.text.replace("\n", " ")).join(" → ")
   var film = Film(title, phrases[0], lane)
+  spec var passages = List<Passage>()
   for at, before in phrases {
-    film.add(hold, choreography.change(before, phrases[(at + 1) % phrases.size], lane))
+    invariant film.cues.size == at + 1
+      and film.cues[0] == 0
+      and film.cues[at] == film.times.size - 1
+    invariant show_just(sights(film.lives, film.times.size - 1), phrases[at % phrases.size], lane)
+    invariant passages.size == at
+    invariant every passage in passages {
+      0 <= passage.first and passage.last < film.times.size and passage.is_shown_by(film.lives)
+    }
+
+    invariant every n, passage in passages {
+      passage.first == film.cues[n]
+        and passage.last == film.cues[n + 1]
+        and passage.before == phrases[n]
+        and passage.after == phrases[(n + 1) % phrases.size]
+        and passage.lane == lane
+        and passage.played == choreography.change(passage.before, passage.after, lane)
+    }
+
+    after = phrases[(at + 1) % phrases.size]
+    played = choreography.change(before, after, lane)
+    spec earlier = film
+    prove at % phrases.size == at
+    film.add(hold, played)
+    spec latest = Passage {
+      first: earlier.times.size - 1,
+      last: film.times.size - 1,
+      before,
+      after,
+      lane,
+      played,
+    }
+
+    proof shows_the_latest(earlier.lives, film.lives, latest)
+    prove every passage in passages { passage.is_shown_by(film.lives) } by {
+      still_shows(earlier.lives, film.lives, played, earlier.times.size, passage)
+    }
+
+    spec passages += [latest]
   }
 
   film
@@ -68,6 +159,8 @@ pub fn shoot(phrases: [Phrase], hold: Duration) -> Film {
 // A film of one frame, which shows the phrase at rest.
 fn Film.new(title: Str, phrase: Phrase, lane: Int) -> Film {
   proved require stage.fits_in_a_lane(phrase, lane)
+  claim result.times.size == 1 and result.cues == [0]
+  claim show_just(sights(result.lives, 0), phrase, lane)
 
   lives = phrase.letters.map(letter => Life {
     char: letter.char,
@@ -82,6 +175,10 @@ fn Film.new(title: Str, phrase: Phrase, lane: Int) -> Film {
 
 // Rests for `hold`, and then plays a scene, which has to start with the letters that are standing.
 fn Film.add(edit self, hold: Duration, played: Scene) {
+  claim @times.size == old @times.size + played.last_tick + 1
+    and @cues == old @cues + [@times.size - 1]
+  claim are_joined(old @lives, @lives, played, old @times.size)
+
   (start, opening) = (@times.size, @length() + hold)
   spec earlier = @lives
   join(edit @lives, played, start)

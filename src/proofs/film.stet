@@ -111,7 +111,7 @@ proof fn two_stay_apart(
     // If both had one actor, they would have been standing in one place.
     if i < earlier.size {
       prove are_apart(earlier, start - 1)
-      scene.meets_itself(earlier[i].step(start - 1))
+      scene.start_in_one_place(earlier[i].step(start - 1), earlier[j].step(start - 1))
     }
 
     prove first != second
@@ -153,4 +153,145 @@ proof fn stay_apart(earlier: [Life], lives: [Life], played: Scene, start: Int) {
   } by {
     two_stay_apart(earlier, lives, played, start, i, j, frame)
   }
+}
+
+// What was shown before a scene was added stays as it was.
+proof fn keeps_the_past(earlier: [Life], lives: [Life], played: Scene, start: Int) {
+  require are_joined(earlier, lives, played, start)
+  claim earlier.size <= lives.size
+  claim every id in 0..earlier.size { lives[id].matches(earlier[id], start) }
+  claim every id in earlier.size..lives.size {
+    lives[id].at(0).opacity <= 0
+      and every frame in 0..start + 1 { lives[id].at(frame) == lives[id].at(0) }
+  }
+}
+
+proof fn still_at_rest(
+  earlier: [Life],
+  lives: [Life],
+  played: Scene,
+  start: Int,
+  frame: Int,
+  phrase: Phrase,
+  lane: Int,
+) {
+  require are_joined(earlier, lives, played, start), 0 <= frame <= start
+  require show_just(sights(earlier, frame), phrase, lane)
+  claim show_just(sights(lives, frame), phrase, lane)
+
+  keeps_the_past(earlier, lives, played, start)
+  prove every id in 0..earlier.size { sights(lives, frame)[id] == sights(earlier, frame)[id] }
+}
+
+proof fn still_shows(earlier: [Life], lives: [Life], played: Scene, start: Int, passage: Passage) {
+  require are_joined(earlier, lives, played, start), 0 <= passage.first, passage.last < start
+  require passage.is_shown_by(earlier)
+  claim passage.is_shown_by(lives)
+
+  Passage { first, last, before, after, lane, .. } = passage
+  keeps_the_past(earlier, lives, played, start)
+  still_at_rest(earlier, lives, played, start, first, before, lane)
+  still_at_rest(earlier, lives, played, start, last, after, lane)
+  prove every id in 0..earlier.size {
+    every actor in passage.played.actors {
+      lives[id].follows(actor, first + 1) == earlier[id].follows(actor, first + 1)
+    }
+  }
+
+  prove replay(lives, passage.played, first + 1)
+}
+
+// Two actors that can be seen don't start alike, since they would overlap.
+proof fn start_differently(played: Scene, i: Int, j: Int) {
+  require 0 <= j < i < played.actors.size, played.actors[i].poses[0].opacity > 0
+  claim played.actors[i].sight(0) != played.actors[j].sight(0)
+
+  prove never_meet(played.actors[i].step(0), played.actors[j].step(0))
+
+  scene.start_in_one_place(played.actors[i].step(0), played.actors[j].step(0))
+}
+
+proof fn replays(
+  earlier: [Life],
+  lives: [Life],
+  played: Scene,
+  start: Int,
+  phrase: Phrase,
+  lane: Int,
+) {
+  require start > 0, every life in earlier { life.fits(start) }
+  require are_joined(earlier, lives, played, start)
+  require show_just(sights(earlier, start - 1), phrase, lane),
+    show_just(played.sights(0), phrase, lane)
+  claim replay(lives, played, start)
+
+  prove every at, actor in played.actors {
+    any life in lives { life.follows(actor, start) }
+  } by {
+    if actor.poses[0].opacity <= 0 {
+      prove arrivals(played).has(actor)
+      if arrivals(played).find(actor) is some(turn) {
+        prove lives[earlier.size + turn].follows(actor, start)
+      }
+    } else {
+      prove played.sights(0)[at] == actor.sight(0)
+      prove sights(earlier, start - 1).has(actor.sight(0))
+      if sights(earlier, start - 1).find(actor.sight(0)) is some(id) {
+        prove is_carried_on(earlier[id], lives[id], played, start)
+        if played.actors.find_where(other => lives[id].ends_as(other, start)) is some(found) {
+          prove played.actors[found].sight(0) == actor.sight(0)
+          if found != at { start_differently(played, max(at, found), min(at, found)) }
+        }
+
+        prove lives[id].follows(actor, start)
+      }
+    }
+  }
+}
+
+proof fn ends_as_the_scene_does(
+  lives: [Life],
+  played: Scene,
+  start: Int,
+  phrase: Phrase,
+  lane: Int,
+) {
+  require replay(lives, played, start), show_just(played.sights(played.last_tick), phrase, lane)
+  claim show_just(sights(lives, start + played.last_tick), phrase, lane)
+
+  (seen, planned) = (sights(lives, start + played.last_tick), played.sights(played.last_tick))
+  prove every at, actor in played.actors { seen.has(planned[at]) } by {
+    if lives.find_where(life => life.follows(actor, start)) is some(id) {
+      prove seen[id] == planned[at]
+    }
+  }
+
+  prove every id, life in lives { seen[id].pose.opacity <= 0 or planned.has(seen[id]) } by {
+    if played.actors.find_where(actor => life.follows(actor, start)) is some(at) {
+      prove seen[id] == planned[at]
+    }
+  }
+}
+
+proof fn shows_the_latest(earlier: [Life], lives: [Life], passage: Passage) {
+  spec (first, last, played) = (passage.first, passage.last, passage.played)
+  spec (before, after, lane) = (passage.before, passage.after, passage.lane)
+
+  require first >= 0,
+    last == first + 1 + played.last_tick,
+    every life in earlier { life.fits(first + 1) }
+  require are_joined(earlier, lives, played, first + 1),
+    show_just(sights(earlier, first), before, lane)
+  require show_just(played.sights(0), before, lane),
+    show_just(played.sights(played.last_tick), after, lane)
+  require not is_anagram(before.letters, after.letters)
+    or every actor in played.actors { actor.is_solid() }
+
+  claim passage.is_shown_by(lives) and show_just(sights(lives, last), after, lane)
+
+  keeps_the_past(earlier, lives, played, first + 1)
+  still_at_rest(earlier, lives, played, first + 1, first, before, lane)
+  replays(earlier, lives, played, first + 1, before, lane)
+  ends_as_the_scene_does(lives, played, first + 1, after, lane)
+  prove every life in lives { life.at(first + 1) == life.at(first) }
 }

@@ -12,10 +12,12 @@ pub proof fn unseen_never_meets(a: Step, b: Step) {
   claim if not (a.shows() and b.shows()) { never_meet(a, b) }
 }
 
-pub proof fn meets_itself(a: Step) {
-  claim if a.shows() and a.box.has_area() { not never_meet(a, a) }
+pub proof fn start_in_one_place(a: Step, b: Step) {
+  claim if a.box == b.box and a.from == b.from and a.from.opacity > 0 and a.box.has_area() {
+    not never_meet(a, b)
+  }
 
-  prove if a.box.has_area() { overlap_at(a, a, 0, 1) }
+  prove if a.box == b.box and a.from == b.from and a.box.has_area() { overlap_at(a, b, 0, 1) }
 }
 
 // Two letters stand still, and the first is to the left of the second, or above it.
