@@ -16,3 +16,10 @@ test "every letter's keys run in order through the whole film" (a: samples.Keys,
     for i in 1..keys.size { expect keys[i - 1].time < keys[i].time }
   }
 }
+
+test "each phrase rests for the hold, and each other frame lasts one tick" {
+  film = film_of(["LEMON", "MELON", "MELON", "", "NO\nELM"])
+  for frame in 0..film.times.size - 1 {
+    expect film.times[frame + 1] - film.times[frame] == if film.cues.has(frame) { 1s } else { 50ms }
+  }
+}

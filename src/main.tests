@@ -48,3 +48,10 @@ test "the width and the hold are the user's to choose" with scenarios {
     expect run_command("A B --hold 3s").stdout.contains(`dur="7.6s"`)
   })
 }
+
+test "the picture is the film of all the phrases, in the order given" with scenarios {
+  with_tool(() => {
+    phrases = ["bad", "Dab", "", "a\nbé", "bad"].map(text => layout.typeset(text, 20))
+    expect run_command("bad Dab '' 'a\nbé' bad").stdout == svg.render(film.shoot(phrases, 2s))
+  })
+}

@@ -200,3 +200,43 @@ test "the title is escaped" {
 
 expect hex(tinted(none)) == "#22303c"
 expect hex(tinted(Tint { errand: :over, percent: 100 })) == "#de4e30"
+
+// The proofs end at the film, so this is what carries them to the SVG.
+test "at every frame, each letter is where the film has it, and as solid" (
+  a: samples.Keys,
+  b: samples.Keys,
+) {
+  texts = [typed(a), typed(b), typed(a.reversed())]
+  shot = film.shoot(texts.map(text => layout.typeset(text, 20)), each(100ms, 100_500us, 60s))
+  viewer = Viewer(render(shot), texts.join(""))
+  expect viewer.sprites.size == shot.lives.size
+  expect viewer.seconds == 0.0 or (viewer.seconds - shot.length().float_seconds()).abs() < 1e-6
+
+  // All the letters share one rounded time for each frame, so none of them gets ahead of another.
+  times = shot.times.map(time => rounded_time(time, shot.length()))
+  expect viewer.key_times().all(time => times.has(time))
+  for id, life in shot.lives {
+    sprite = viewer.sprites[id]
+    expect sprite.char == life.char
+    for frame, time in times {
+      pose = life.poses[(frame - life.first_frame).clamp(0, life.poses.size - 1)]
+      expect sprite.place.at(time) == [F64(pose.at.x), F64(pose.at.y)]
+      expect (100.0 * sprite.opacity.at(time)[0] - F64(pose.opacity)).abs() < 1e-6
+    }
+  }
+}
+
+// To a digit more than it takes to tell each millisecond from the next.
+fn rounded_time(time: Duration, length: Duration) -> F64 {
+  numbers((F64(time.ms()) / F64(length.ms())).to_fixed("{length.ms()}".size + 1))[0]
+}
+
+test "a letter takes on its color in the picture, and gives it up again" {
+  picture = render(film.shoot([layout.typeset("LEMON", 20), layout.typeset("MELON", 20)], 1s))
+  colors =
+    picture.split_text(`attributeName="stroke"`).list()[1..].map(rest => attribute(rest, "values"))
+  [over, under] = colors else panic("two should hop")
+  expect over.contains("#de4e30") and not over.contains("#1084a8")
+  expect under.contains("#1084a8") and not under.contains("#de4e30")
+  expect colors.all(values => values.starts_with("#22303c;") and values.ends_with(";#22303c"))
+}
