@@ -1,3 +1,4 @@
+import random
 import ./samples { Keys, phrase, typed }
 
 // What can be seen at a tick, in reading order.
@@ -22,8 +23,8 @@ fn at_rest(resting: Phrase, lane: Int) -> List<(Int, Int, Char, Int)> {
 }
 
 // A Scene has no overlaps, so what's left to test is that there is one, and how it starts and ends.
-fn play(first: Str, second: Str) -> Scene {
-  (before, after) = (phrase(first), phrase(second))
+fn play(first: Str, second: Str, width: Int = 20) -> Scene {
+  (before, after) = (layout.typeset(first, width), layout.typeset(second, width))
   lane = stage.lane_height([before, after])
   played = change(before, after, lane)
   expect showing(played, 0) == at_rest(before, lane)
@@ -118,4 +119,49 @@ test "each letter is tinted for what it does, and a kept one isn't" {
     ('S', :leaving),
     ('Y', :arriving),
   ]
+}
+
+test "on any number of lines, the kept letters hold their baselines, and the others leave them" (
+  a: Keys,
+  b: Keys,
+) {
+  (first, second) = (typed(a + b.first_items(12)), typed(b + a.first_items(12)))
+  (before, after) = (phrase(first), phrase(second))
+  lane = stage.lane_height([before, after])
+  played = play(first, second)
+  kept = subsequence.keep(before, after).pairs
+  var baselines = Map<Int, List<Int>>()
+  for letter in before.letters {
+    start = stage.resting_place(letter, before, lane)
+    actor = played.actors.first_where(
+      each_actor => each_actor.poses[0] == Pose { at: start, opacity: 100 }
+    ) else panic("a letter has no actor")
+    heights = actor.poses.map(pose => pose.at.y)
+    pair = kept.first_where(each_pair => each_pair.from == letter) else {
+      expect actor.poses.any(pose => pose.tint is not none)
+      continue
+    }
+
+    expect actor.poses[played.last_tick].at == stage.resting_place(pair.to, after, lane)
+
+    // It only rises or sinks with its whole line, as the lines move apart and close up.
+    expect heights == baselines.get_or_insert(letter.line, heights)
+    for tick in spreading_ticks..played.last_tick - spreading_ticks {
+      expect heights[tick + 1] == heights[tick]
+    }
+
+    expect actor.poses.all(pose => pose.tint is none)
+  }
+}
+
+// The samples have just six letters, and none that's very wide, tall or flat.
+test "a plan is found for the font's odder letters, in narrow and wide lines" (seed: u64) {
+  chars = "W—@.|_`ÅģĵÇ…i1  \n".char_list()
+  var rng = random.new(seed)
+  first = List.filled_by(rng.below(30), _ => "{rng.choice(chars) else ' '}")
+  var second = first + List.filled_by(rng.below(4), _ => "{rng.choice(chars) else ' '}")
+  rng.shuffle(edit second)
+  width = each(1, 6, 60)
+  _ = play(first.join(""), second.join(""), width)
+  _ = play(second.join(""), first.join(""), width)
 }
