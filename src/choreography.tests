@@ -161,7 +161,21 @@ test "a plan is found for the font's odder letters, in narrow and wide lines" (s
   first = List.filled_by(rng.below(30), _ => "{rng.choice(chars) else ' '}")
   var second = first + List.filled_by(rng.below(4), _ => "{rng.choice(chars) else ' '}")
   rng.shuffle(edit second)
-  width = each(1, 6, 60)
+  width = [1, 6, 60][rng.below(3)]
   _ = play(first.join(""), second.join(""), width)
   _ = play(second.join(""), first.join(""), width)
+}
+
+test "letters drop out and arrive one after another, and fade by degrees" {
+  actors = play("abc", "xyz").actors
+  for is_leaving in [true, false] {
+    group = actors.filter(actor => (actor.poses[0].opacity > 0) == is_leaving)
+    starts = group.filter_map(actor => actor.poses.find_where(pose => pose.at != actor.poses[0].at))
+    expect Set.of(starts).size == 3
+    for actor in group {
+      opacities =
+        actor.poses.map(pose => if is_leaving { 100 - pose.opacity } else { pose.opacity })
+      for tick in 1..opacities.size { expect 0 <= opacities[tick] - opacities[tick - 1] <= 25 }
+    }
+  }
 }

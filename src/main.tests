@@ -55,3 +55,11 @@ test "the picture is the film of all the phrases, in the order given" with scena
     expect run_command("bad Dab '' 'a\nbé' bad").stdout == svg.render(film.shoot(phrases, 2s))
   })
 }
+
+test "a long phrase gets wider lines, unless a width is given" with scenarios {
+  with_tool(() => {
+    text = "word ".repeat(25)
+    expect run_command("'{text}'") == run_command("'{text}' --width 41")
+    expect run_command("'{text}'") != run_command("'{text}' --width 20")
+  })
+}

@@ -24,6 +24,9 @@ expect destinations("AAxyz", "xyzA") == [-1, 3, 0, 1, 2]
 // A letter would rather stay on its line.
 expect destinations("Axy\nvwA", "xyA\nAvw") == [2, 0, 1, 4, 5, 3]
 
+// That's the line that shares its baseline, when the other phrase has more.
+expect destinations("Axy", "A\nA\nxyA") == [4, 2, 3]
+
 test "the letters that were kept go where they were meant to" (a: List<Key>, b: List<Key>) {
   (before, after) = (phrase(typed(a)), phrase(typed(b)))
   pairs = matched(before, after).pairs

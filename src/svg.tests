@@ -240,3 +240,37 @@ test "a letter takes on its color in the picture, and gives it up again" {
   expect under.contains("#1084a8") and not under.contains("#de4e30")
   expect colors.all(values => values.starts_with("#22303c;") and values.ends_with(";#22303c"))
 }
+
+// The Viewer only reads the numbers. It takes all the rest for granted, though a browser that was
+// given another namespace, pen or kind of transform would show something else, or nothing.
+test "the markup around the numbers is exactly what the Viewer supposes" {
+  var picture = render(film.shoot([layout.typeset("To", 20), layout.typeset("T", 20)], 1s))
+  for name in ["d", "keyTimes", "values"] {
+    pieces = picture.split_text(" {name}=\"").list()
+    picture =
+      "{pieces[0]}" + pieces[1..].map(rest => " {name}=\"…{rest[rest.find_or_end('"')..]}").join("")
+  }
+
+  expect picture == """
+    <svg xmlns="http://www.w3.org/2000/svg" viewBox="-103 -203 206 406" role="img">
+    <title>To → T</title>
+    <rect x="-103" y="-203" width="206" height="406" fill="#fbf6ea"/>
+    <g fill="none" stroke="#22303c" stroke-width="9" stroke-linecap="round" stroke-linejoin="round">
+    <path d="…" transform="translate(-55 0)" opacity="1">
+    <animateTransform attributeName="transform" type="translate" dur="3.25s" repeatCount="indefinite" keyTimes="…" values="…"/>
+    </path>
+    <path d="…" transform="translate(16 0)" opacity="1">
+    <animateTransform attributeName="transform" type="translate" dur="3.25s" repeatCount="indefinite" keyTimes="…" values="…"/>
+    <animate attributeName="opacity" dur="3.25s" repeatCount="indefinite" keyTimes="…" values="…"/>
+    <animate attributeName="stroke" dur="3.25s" repeatCount="indefinite" keyTimes="…" values="…"/>
+    </path>
+    <path d="…" transform="translate(16 -108)" opacity="0">
+    <animateTransform attributeName="transform" type="translate" dur="3.25s" repeatCount="indefinite" keyTimes="…" values="…"/>
+    <animate attributeName="opacity" dur="3.25s" repeatCount="indefinite" keyTimes="…" values="…"/>
+    <animate attributeName="stroke" dur="3.25s" repeatCount="indefinite" keyTimes="…" values="…"/>
+    </path>
+    </g>
+    </svg>
+
+    """
+}
