@@ -147,7 +147,6 @@ fn Plan.drop_out(edit self, spare: [Letter]) {
 
   ordered = spare.sorted_by(letter => letter.x)
   for turn, letter in ordered {
-    invariant @stage == old @stage
     invariant every role: Role {
       @roles().has(role) == ((old self).roles().has(role) or role.drops(ordered[..turn]))
     }
@@ -168,7 +167,6 @@ fn Plan.perch(edit self, hops: [Pair]) -> List<Int> {
   ordered = hops.sorted_by(pair => pair.from.x)
   var ids = List<Int>()
   for turn, pair in ordered {
-    invariant @stage == old @stage
     invariant every role: Role {
       @roles().has(role) == ((old self).roles().has(role) or role.joins(ordered[..turn]))
     }
@@ -197,7 +195,6 @@ fn Plan.slide(edit self, slides: [Pair]) {
     slides.sorted_by(pair => if pair.to.x > pair.from.x { -pair.from.x } else { pair.from.x })
   var ids = List<Int>()
   for turn, pair in ordered {
-    invariant @stage == old @stage
     invariant every role: Role {
       @roles().has(role) == ((old self).roles().has(role) or role.joins(ordered[..turn]))
     }
@@ -205,10 +202,7 @@ fn Plan.slide(edit self, slides: [Pair]) {
     ids.push(@add(Role { from: pair.from, to: pair.to }, Track.still(@stage.source(pair.from))))
   }
 
-  spec roles = @roles()
   for id in ids {
-    invariant @stage == old @stage and @roles() == roles
-
     points = motion.through([@parts[id].track.at(0), @target(id)], 0)
     @retrack(id, @soonest(id, points, Window {}) else panic("a baseline never clears"))
   }
@@ -224,7 +218,6 @@ fn Plan.bring_in(edit self, missing: [Letter]) {
   ordered = missing.sorted_by(letter => letter.x)
   var earliest = @last_tick() * 2 / 3
   for turn, letter in ordered {
-    invariant @stage == old @stage
     invariant every role: Role {
       @roles().has(role) == ((old self).roles().has(role) or role.brings(ordered[..turn]))
     }

@@ -116,6 +116,8 @@ pub fn shoot(phrases: [Phrase], hold: Duration) -> Film {
     invariant film.cues.size == at + 1
       and film.cues[0] == 0
       and film.cues[at] == film.times.size - 1
+
+    // The last frame so far shows the phrase that the next change starts from.
     invariant show_just(sights(film.lives, film.times.size - 1), phrases[at % phrases.size], lane)
     invariant passages.size == at
     invariant every passage in passages {
@@ -195,7 +197,6 @@ fn join(edit lives: List<Life>, played: Scene, start: Size) {
   claim are_joined(old lives, lives, played, start)
 
   for id in 0..lives.size {
-    invariant lives.size == (old lives).size
     invariant every other in 0..lives.size {
       if other < id {
         is_carried_on((old lives)[other], lives[other], played, start)

@@ -18,10 +18,7 @@ pub fn lane_height(phrases: [Phrase]) -> Int {
   for at, phrase in phrases {
     invariant every done in phrases[..at] { lie_between(done.letters, top, bottom) }
 
-    for count, letter in phrase.letters {
-      invariant every done in phrases[..at] { lie_between(done.letters, top, bottom) }
-      invariant lie_between(phrase.letters[..count], top, bottom)
-
+    for letter in phrase.letters {
       top = min(top, letter.box.top)
       bottom = max(bottom, letter.box.bottom)
     }

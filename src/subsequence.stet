@@ -72,12 +72,11 @@ fn keep_in_each_line(before: Phrase, after: Phrase, line_shift: Int) -> List<Pai
 
   var pairs = List<Pair>()
   for line in 0..before.line_count {
-    invariant is_common_sequence(pairs, before.letters, after.letters)
+    // Each line adds a longest sequence of its own.
+    invariant pairs.size == most_kept(before, after, line_shift, line)
     invariant every pair in pairs {
       pair.from.line < line and pair.to.line == pair.from.line + line_shift
     }
-
-    invariant pairs.size == most_kept(before, after, line_shift, line)
 
     pairs.append(longest_common(before.line(line), after.line(line + line_shift)))
   }
@@ -97,7 +96,6 @@ fn longest_common(before: [Letter], after: [Letter]) -> List<Pair> {
   best = scores(before, after)
   var pairs = List<Pair>(), i = 0, j = 0
   while i < before.size and j < after.size {
-    invariant 0 <= i <= before.size and 0 <= j <= after.size
     invariant is_common_sequence(pairs, before[..i], after[..j])
     invariant pairs.size + longest(before, after, i, j) == longest(before, after, 0, 0)
 
@@ -124,15 +122,7 @@ fn scores(before: [Letter], after: [Letter]) -> List<List<Score>> {
 
   var best: List<List<Score>> = List.filled(before.size + 1, List.filled(after.size + 1, (0, 0)))
   for i, from in reverse before {
-    invariant is_table(best, before, after)
-    invariant every row in 0..before.size + 1 {
-      every column in 0..after.size + 1 {
-        if row >= i or column == after.size { is_settled(best, before, after, row, column) }
-      }
-    }
-
     for j, to in reverse after {
-      invariant is_table(best, before, after)
       invariant every row in 0..before.size + 1 {
         every column in 0..after.size + 1 {
           if row > i or (row == i and column >= j) or column == after.size {

@@ -62,13 +62,6 @@ proof fn starts_at_rest(
     role = Role { from: letter, to: matched.pairs.first_where(pair => pair.from == letter)?.to }
     prove before.letters.count_of(letter) > 0
     prove role.is_in(matched)
-    if played.actors.find_where(actor => plays(actor, role, before, after, lane)) is some(id) {
-      prove is_at_rest(sights[id], letter, before, lane)
-    }
-  }
-
-  prove every role: Role {
-    if role.is_in(matched) and role.from is some(letter) { before.letters.has(letter) }
   }
 }
 
@@ -87,9 +80,5 @@ proof fn ends_at_rest(played: Scene, matched: Matching, before: Phrase, after: P
     if played.actors.find_where(actor => plays(actor, role, before, after, lane)) is some(id) {
       prove is_at_rest(sights[id], letter, after, lane)
     }
-  }
-
-  prove every role: Role {
-    if role.is_in(matched) and role.to is some(letter) { after.letters.has(letter) }
   }
 }

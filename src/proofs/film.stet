@@ -1,3 +1,5 @@
+// Why a scene can be joined to a film without changing what either shows, or making letters
+// overlap.
 part of film
 
 spec fn arrivals(played: Scene) -> [Actor] {
@@ -46,10 +48,7 @@ proof fn rest_apart(lives: [Life], phrase: Phrase, lane: Int) {
         and never_meet(lives[i].step(0), lives[j].step(0))
     }
   } by {
-    (a, b) = (phrase.letters[j], phrase.letters[i])
-    prove if a.line < b.line { b.line * lane - a.line * lane >= lane }
     scene.still_and_apart(lives[j].step(0), lives[i].step(0))
-    scene.meeting_is_mutual(lives[j].step(0), lives[i].step(0))
   }
 }
 
@@ -69,7 +68,6 @@ proof fn followers_stay_apart(
   claim never_meet(a.step(frame), b.step(frame)) and never_meet(b.step(frame), a.step(frame))
 
   tick = min(frame - start, last_tick - 1)
-  prove never_meet(first.step(tick), second.step(tick))
   scene.stop_apart(first.step(tick), second.step(tick))
   scene.meeting_is_mutual(a.step(frame), b.step(frame))
 }
@@ -93,7 +91,6 @@ proof fn two_stay_apart(
   scene.unseen_never_meets(a.step(frame), b.step(frame))
   if frame < start {
     if i < earlier.size {
-      prove are_apart(earlier, frame)
       prove a.step(frame) == earlier[i].step(frame) and b.step(frame) == earlier[j].step(frame)
     }
   } else if j >= earlier.size {
@@ -179,7 +176,6 @@ proof fn still_at_rest(
   require show_just(sights(earlier, frame), phrase, lane)
   claim show_just(sights(lives, frame), phrase, lane)
 
-  keeps_the_past(earlier, lives, played, start)
   prove every id in 0..earlier.size { sights(lives, frame)[id] == sights(earlier, frame)[id] }
 }
 
@@ -189,7 +185,6 @@ proof fn still_shows(earlier: [Life], lives: [Life], played: Scene, start: Int, 
   claim passage.is_shown_by(lives)
 
   Passage { first, last, before, after, lane, .. } = passage
-  keeps_the_past(earlier, lives, played, start)
   still_at_rest(earlier, lives, played, start, first, before, lane)
   still_at_rest(earlier, lives, played, start, last, after, lane)
   prove every id in 0..earlier.size {
@@ -197,16 +192,12 @@ proof fn still_shows(earlier: [Life], lives: [Life], played: Scene, start: Int, 
       lives[id].follows(actor, first + 1) == earlier[id].follows(actor, first + 1)
     }
   }
-
-  prove replay(lives, passage.played, first + 1)
 }
 
 // Two actors that can be seen don't start alike, since they would overlap.
 proof fn start_differently(played: Scene, i: Int, j: Int) {
   require 0 <= j < i < played.actors.size, played.actors[i].poses[0].opacity > 0
   claim played.actors[i].sight(0) != played.actors[j].sight(0)
-
-  prove never_meet(played.actors[i].step(0), played.actors[j].step(0))
 
   scene.start_in_one_place(played.actors[i].step(0), played.actors[j].step(0))
 }
@@ -228,23 +219,14 @@ proof fn replays(
   prove every at, actor in played.actors {
     any life in lives { life.follows(actor, start) }
   } by {
-    if actor.poses[0].opacity <= 0 {
-      prove arrivals(played).has(actor)
-      if arrivals(played).find(actor) is some(turn) {
-        prove lives[earlier.size + turn].follows(actor, start)
+    // A letter is standing where the actor starts, and no other actor can have taken it.
+    if actor.poses[0].opacity > 0 and sights(earlier, start - 1).find(actor.sight(0)) is some(id) {
+      prove is_carried_on(earlier[id], lives[id], played, start)
+      if played.actors.find_where(other => lives[id].ends_as(other, start)) is some(found) {
+        if found != at { start_differently(played, max(at, found), min(at, found)) }
       }
-    } else {
-      prove played.sights(0)[at] == actor.sight(0)
-      prove sights(earlier, start - 1).has(actor.sight(0))
-      if sights(earlier, start - 1).find(actor.sight(0)) is some(id) {
-        prove is_carried_on(earlier[id], lives[id], played, start)
-        if played.actors.find_where(other => lives[id].ends_as(other, start)) is some(found) {
-          prove played.actors[found].sight(0) == actor.sight(0)
-          if found != at { start_differently(played, max(at, found), min(at, found)) }
-        }
 
-        prove lives[id].follows(actor, start)
-      }
+      prove lives[id].follows(actor, start)
     }
   }
 }
@@ -262,12 +244,6 @@ proof fn ends_as_the_scene_does(
   (seen, planned) = (sights(lives, start + played.last_tick), played.sights(played.last_tick))
   prove every at, actor in played.actors { seen.has(planned[at]) } by {
     if lives.find_where(life => life.follows(actor, start)) is some(id) {
-      prove seen[id] == planned[at]
-    }
-  }
-
-  prove every id, life in lives { seen[id].pose.opacity <= 0 or planned.has(seen[id]) } by {
-    if played.actors.find_where(actor => life.follows(actor, start)) is some(at) {
       prove seen[id] == planned[at]
     }
   }
@@ -293,5 +269,4 @@ proof fn shows_the_latest(earlier: [Life], lives: [Life], passage: Passage) {
   still_at_rest(earlier, lives, played, first + 1, first, before, lane)
   replays(earlier, lives, played, first + 1, before, lane)
   ends_as_the_scene_does(lives, played, first + 1, after, lane)
-  prove every life in lives { life.at(first + 1) == life.at(first) }
 }

@@ -8,11 +8,7 @@ proof fn paragraphs_keep_letters(chars: [Char]) {
   if chars.find_where(char => char == '\n') is some(at) {
     (first, rest) = (chars[..at], chars[at + 1..])
     paragraphs_keep_letters(rest)
-    flat_map_join([first], rest.split_where(char => char == '\n'), piece => without_spaces(piece))
-    prove chars == first + ['\n'] + rest
     filter_same(first, char => char != ' ', char => char is not ' ' | '\n')
-  } else {
-    filter_same(chars, char => char != ' ', char => char is not ' ' | '\n')
   }
 }
 
@@ -24,7 +20,5 @@ proof fn words_keep_letters(chars: [Char]) {
   if chars.find_where(char => char == ' ') is some(at) {
     (first, rest) = (chars[..at], chars[at + 1..])
     words_keep_letters(rest)
-    flat_map_join([first], rest.split_where(char => char == ' '), piece => without_spaces(piece))
-    prove chars == first + [' '] + rest
   }
 }

@@ -1,12 +1,6 @@
 part of scene
 
-pub proof fn meeting_is_mutual(a: Step, b: Step) {
-  claim never_meet(a, b) == never_meet(b, a)
-
-  prove every part: Int, whole: Int {
-    overlap_at(a, b, part, whole) == overlap_at(b, a, part, whole)
-  }
-}
+pub proof fn meeting_is_mutual(a: Step, b: Step) { claim never_meet(a, b) == never_meet(b, a) }
 
 pub proof fn unseen_never_meets(a: Step, b: Step) {
   claim if not (a.shows() and b.shows()) { never_meet(a, b) }
@@ -32,16 +26,4 @@ pub proof fn still_and_apart(a: Step, b: Step) {
 pub proof fn stop_apart(a: Step, b: Step) {
   require never_meet(a, b)
   claim never_meet(Step { ..a, from: a.to }, Step { ..b, from: b.to })
-
-  (first, second) = (Step { ..a, from: a.to }, Step { ..b, from: b.to })
-  if first.shows() and second.shows() {
-    prove not overlap_at(a, b, 1, 1)
-    if a.to.at.x + a.box.right <= b.to.at.x + b.box.left
-        or a.to.at.y + a.box.bottom <= b.to.at.y + b.box.top {
-      still_and_apart(first, second)
-    } else {
-      still_and_apart(second, first)
-      meeting_is_mutual(first, second)
-    }
-  }
 }

@@ -50,8 +50,6 @@ proof fn no_sequence_is_longer(pairs: [Pair], before: [Letter], after: [Letter],
   claim pairs.size <= longest(before, after, i, j)
 
   if pairs.size > 0 {
-    prove before[i..].has(pairs[0].from) and after[j..].has(pairs[0].to)
-    prove every k in 1..pairs.size { pairs[k].from != before[i] and pairs[k].to != after[j] }
     if pairs[0].from != before[i] {
       no_sequence_is_longer(pairs, before, after, i + 1, j)
     } else if pairs[0].to != after[j] {
