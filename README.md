@@ -28,21 +28,38 @@ A sentence takes under a second to plan, 400 characters about 6 s, and 1,600 abo
 
 ## How sure it is
 
-**Proved,** about the choice of which letter goes where:
-- Only identical letters are paired.
-- Each letter of either phrase is paired, dropped or brought in exactly once, and none is dropped
-  while an identical one is brought in.
-- For a true anagram, none is dropped or brought in.
+The proofs run from a phrase's text to the film, which is the place of every letter in every frame.
+They cover the runs that finish, and they stop before the film is written as an SVG.
 
-**Checked on every run:** the letters' boxes never overlap. A change that fails the check stops the
-program before anything is written. It's proved that a change that passes has no overlap at any
-moment, even between two of its steps.
+**Proved:**
+- A phrase is set with all of its letters and no others, in order, once its accents are composed.
+  It's only refused for a character that the font lacks.
+- The film rests on each phrase in turn, and ends on the first. At rest, each of the phrase's letters
+  is solid and still in its place, and nothing else can be seen.
+- Only identical letters are paired. Each letter is paired, dropped or brought in exactly once, and
+  none is dropped while an identical one is brought in.
+- The film keeps to that matching. A paired letter goes from its one place to the other, as the same
+  character, and is solid all the way.
+- For a true anagram, nothing enters, leaves or fades.
+- The letters that are chosen for the baselines are a longest common sequence, line by line. No other
+  way of lining up the shorter phrase within the longer keeps more. They're paired as chosen.
+- The points that define a letter's strokes are more than half a pen's width inside its box.
+
+**Checked on every run:** the letters' boxes never overlap during a change. One that fails the check
+stops the program before anything is written. It's proved that if the changes pass, no two boxes that
+can be seen overlap anywhere in the film: in a change, a rest or a join, or between two frames.
 
 **Only tested:**
-- That the SVG shows what was planned. The tests play its text back, and look at the spelling of
-  each resting phrase, at overlaps, at the edges of the picture and at the seam of the loop.
-- That each letter's ink is inside its box.
-- That the sequence on the baseline is a longest one, and that the starts are staggered.
+- That each character looks like itself. The strokes are compared with src/specimen.txt, which anyone
+  can read. Every accented letter that the font accepts is checked to be its plain letter and its
+  accent, and no two characters have the same strokes.
+- That the SVG shows the film. The tests compare its markup, and play its text back to look at each
+  frame, the spelling, overlaps, the edges of the picture and the seam of the loop. None uses a
+  browser.
+- Spaces, line breaks and centering, how long each frame lasts, and that the command passes its
+  phrases and options on.
+- That the chosen letters really slide along their baselines, that the others hop with staggered
+  starts, and that repeated letters take short trips.
 - That a plan is always found.
 
 ## The code
@@ -50,4 +67,4 @@ moment, even between two of its steps.
 In src/, `layout` sets a phrase in the letters of `font` and `strokes`. `subsequence` and `matching`
 choose which letter goes where. `choreography` and `hopping` plan a change on a `stage`, from
 `routes`, `motion` and the timetable in `traffic`, and `scene` checks it. `film` joins the changes,
-and `svg` writes them.
+and `svg` writes them. The lemmas are in src/proofs/.
