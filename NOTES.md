@@ -30,3 +30,5 @@
 - A phrase may be empty, so that everything drops out. A single phrase gives a still picture.
 - A viewer that doesn't animate shows the first phrase. The same input always gives the same SVG.
 - An accent replaces the dot of an i or a j, and the cedilla of ģ is a turned comma above it.
+- With `--capitals`, ß becomes SS, and ǰ, ẗ, ẘ and ẙ are refused, since Unicode has no one character
+  for their capitals.
