@@ -179,3 +179,10 @@ test "letters drop out and arrive one after another, and fade by degrees" {
     }
   }
 }
+
+// The comma has the same place in both phrases, and two apostrophes could slide by above it.
+test "a letter that isn't kept hops, even if nothing would hit it" {
+  (first, second) = ("'AiAgAAg'iA,,i'iii'A", "Ag'gAgA'g'g''g,Wgggg")
+  stayers = play(first, second).actors.filter(actor => actor.keeps_baseline())
+  expect stayers.size == subsequence.keep(phrase(first), phrase(second)).pairs.size
+}

@@ -54,10 +54,15 @@ fn Plan.improve(edit self, id: Int, hoppers: [Int]) -> Bool {
     for rounding in roundings {
       points = motion.through(corners, rounding)
       if best.latest_start(points) < 0 { break }
-      best.consider(@soonest(id, points, Window {
-        latest: best.latest_start(points),
-        avoiding: taken,
-      }))
+
+      // A hopper that ends where it began still has to make way, so it goes by a perch. Otherwise a
+      // comma could stand in the line while an apostrophe slid over it.
+      if source != target {
+        best.consider(@soonest(id, points, Window {
+          latest: best.latest_start(points),
+          avoiding: taken,
+        }))
+      }
 
       for rise in rises {
         var from_perch = copy corners
