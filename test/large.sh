@@ -1,5 +1,5 @@
 #!/bin/sh
-# Turns a paragraph of about 300 letters into its mirror image, which is a true anagram.
+# The largest inputs. First, a paragraph of about 300 letters becomes its mirror image, an anagram.
 set -eu
 
 text="It was the best of times, it was the worst of times, it was the age of wisdom, it was the age \
@@ -15,3 +15,9 @@ letters=$(printf '%s' "$text" | tr -d ' ' | wc -c)
 test "$(grep -c '^<path ' large.svg)" -eq "$letters"
 test "$(grep -c 'attributeName="opacity"' large.svg)" -eq 0
 test "$(tail -n 1 large.svg)" = '</svg>'
+
+# Two letters trade places across 120,000 spaces, which is about as long as an argument can be.
+gap=$(printf '%120000s' '')
+"$PROGRAM" --width 200000 "a${gap}b" "b${gap}a" -o far.svg
+test "$(grep -c '^<path ' far.svg)" -eq 2
+test "$(grep -c 'attributeName="opacity"' far.svg)" -eq 0
