@@ -32,3 +32,12 @@ test "a track waits before, between and after its moves" {
   expect List.filled_by(8, tick => track.at(tick).x) == [0, 0, 0, 1, 1, 1, 2, 2]
   expect track.end() == 6
 }
+
+// These distances go well beyond any that a command line can ask for.
+test "a leg of any length only goes forward, and never past its end" (x: i32, y: i32, when: u16) {
+  (from, to) = (point(0, 0), point(x, y))
+  leg = Leg { from, to, start: 0, ticks: travel_ticks(from.distance(to)) }
+  tick = leg.ticks * Int(when) / Int(u16.max_value())
+  (now, next) = (leg.progress(tick), leg.progress(tick + 1))
+  expect from.distance(now) + now.distance(next) + next.distance(to) == from.distance(to)
+}
