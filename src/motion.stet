@@ -28,13 +28,15 @@ fn Leg.progress(self, tick: Int) -> Point {
     result.x == @to.x - @from.x and result.y == @to.y - @from.y
   }
 
-  done = (tick - @start).clamp(0, @ticks)
-  part = done * done * (3 * @ticks - 2 * done)
-  whole = @ticks.pow(3)
-  Point {
-    x: ((@to.x - @from.x) * part).floor_div(whole),
-    y: ((@to.y - @from.y) * part).floor_div(whole),
-  }
+  (x, y) = (@to.x - @from.x, @to.y - @from.y)
+  if tick <= @start { return Point { x: 0, y: 0 } }
+  if tick >= @start + @ticks { return Point { x, y } }
+
+  // For a long leg, the distance times the cube of the time doesn't fit in an Int.
+  (done, ticks) = (i128(tick - @start), i128(@ticks))
+  part = done * done * (3 * ticks - 2 * done)
+  whole = ticks * ticks * ticks
+  Point { x: Int((x * part).floor_div(whole)), y: Int((y * part).floor_div(whole)) }
 }
 
 // Each leg begins while `rounding` percent of the one before is still to go, which curves the
