@@ -186,3 +186,12 @@ test "a letter that isn't kept hops, even if nothing would hit it" {
   stayers = play(first, second).actors.filter(actor => actor.keeps_baseline())
   expect stayers.size == subsequence.keep(phrase(first), phrase(second)).pairs.size
 }
+
+// The P makes way by rising to the lane above it, but then it comes down and passes under the line.
+test "a hopper that waits above the line, and then goes under it, is tinted as going under" {
+  p = play("T>GPqET", ">qEPGTT").actors.first_where(actor => actor.char == 'P')
+    else panic("there's no P")
+  expect p.poses.any(pose => pose.at.y < 0)
+  expect p.poses.filter(pose => pose.at.y < 0).all(pose => pose.at.x == p.poses[0].at.x)
+  expect p.poses.filter_map(pose => pose.tint?.errand).all(errand => errand is :under)
+}
