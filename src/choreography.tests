@@ -195,3 +195,30 @@ test "a hopper that waits above the line, and then goes under it, is tinted as g
   expect p.poses.filter(pose => pose.at.y < 0).all(pose => pose.at.x == p.poses[0].at.x)
   expect p.poses.filter_map(pose => pose.tint?.errand).all(errand => errand is :under)
 }
+
+// The side of its new baseline that a hopper is on, in each step that takes it sideways.
+fn Actor.sides_passed(self) -> List<Errand> {
+  landing = (@poses.find_last_where(pose => pose.tint is not none) else return []) + 1
+  var sides = List<Errand>()
+  for tick in 0..landing {
+    (from, to) = (@poses[tick].at, @poses[tick + 1].at)
+    if from.x != to.x {
+      sides.push(if from.y + to.y < 2 * @poses[landing].at.y { :over } else { :under })
+    }
+  }
+
+  sides
+}
+
+// A shuffle of different letters makes a crowd, in which many have to wait.
+test "a hopper is only tinted as going over a line, or under it, if it does" (seed: u64) {
+  var rng = random.new(seed), letters = "ABCDEFGHIJKLMNOP".char_list().map(char => "{char}")
+  first = letters.join("")
+  rng.shuffle(edit letters)
+  if rng.below(2) == 0 { letters.insert(rng.below(letters.size), "\n") }
+  for actor in play(first, letters.join("")).actors {
+    sides = actor.sides_passed()
+    errands = actor.poses.filter_map(pose => pose.tint?.errand)
+    expect errands.all(errand => errand == errands[0] and (sides.is_empty() or sides.has(errand)))
+  }
+}
