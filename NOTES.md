@@ -26,6 +26,8 @@
 - Of several longest sequences, the one that slides least is kept. The other repeated letters take
   the trips that are shortest together, by the sum of their squares.
 - A hopper whose route isn't free yet may wait in the lane next to its place.
+- A hopper is red if it passes over the line that it lands in, and blue if it passes under that line,
+  whichever way it set off.
 - An accented letter is the same letter whether it was typed as one character or as two.
 - A phrase may be empty, so that everything drops out. A single phrase gives a still picture.
 - A viewer that doesn't animate shows the first phrase. The same input always gives the same SVG.

@@ -349,10 +349,12 @@ fn Part.pose(self, tick: Int, at: Point) -> Pose {
 // `done` is the number of ticks since the track started.
 fn Part.tint(self, done: Int) -> Tint? {
   left = @track.points.size - 1 - done
-  home = @track.points[0].y
-  first_move = try @track.points.first_where(point => point.y != home)
+
+  // A hopper may wait on one side and pass on the other, so it goes by the side that it lands from.
+  landing = @track.at(@track.end()).y
+  approach = try @track.points.last_where(point => point.y != landing)
   (errand, ticks_from_rest): (Errand, Int) = match @who.presence {
-    :staying => (if first_move.y < home { :over } else { :under }, min(done, left))
+    :staying => (if approach.y < landing { :over } else { :under }, min(done, left))
     :leaving => (:leaving, done)
     :arriving => (:arriving, left)
   }
