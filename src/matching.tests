@@ -27,6 +27,9 @@ expect destinations("Axy\nvwA", "xyA\nAvw") == [2, 0, 1, 4, 5, 3]
 // That's the line that shares its baseline, when the other phrase has more.
 expect destinations("Axy", "A\nA\nxyA") == [4, 2, 3]
 
+// Even if no letter is kept. The X is level with the second line, which is nearer the first X.
+expect destinations("a\nb\nX\nc\nd", "X\ne\nf\nX") == [-1, -1, 0, -1, -1]
+
 test "the letters that were kept go where they were meant to" (a: List<Key>, b: List<Key>) {
   (before, after) = (phrase(typed(a)), phrase(typed(b)))
   pairs = matched(before, after).pairs
