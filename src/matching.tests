@@ -1,4 +1,6 @@
+import random
 import ./samples { Key, phrase, typed }
+import ./stage { Stage }
 
 fn matched(before: Phrase, after: Phrase) -> Matching {
   match_letters(before, after, subsequence.keep(before, after).pairs)
@@ -39,4 +41,48 @@ test "the letters that were kept go where they were meant to" (a: List<Key>, b: 
 test "nothing enters or leaves when a phrase is reversed" (keys: List<Key>) {
   matching = matched(phrase(typed(keys)), phrase(typed(keys.reversed())))
   expect matching.spare.is_empty() and matching.missing.is_empty()
+}
+
+fn squared_trip(rows: Stage, from: Letter, to: Letter) -> Int {
+  (source, target) = (rows.source(from), rows.target(to))
+  (target.x - source.x).pow(2) + (target.y - source.y).pow(2)
+}
+
+// Tries every way to pair the letters, and returns the most pairs, with minus their least trips.
+fn best_by_trying_all(rows: Stage, sources: [Letter], targets: [Letter]) -> (Int, Int) {
+  from = sources.first() else return (0, 0)
+  var best = best_by_trying_all(rows, sources[1..], targets)
+  for to in targets.filter(target => target.char == from.char) {
+    (count, closeness) =
+      best_by_trying_all(rows, sources[1..], targets.filter(target => target != to))
+    option = (count + 1, closeness - squared_trip(rows, from, to))
+    if option > best { best = option }
+  }
+
+  best
+}
+
+// Most lines are blank, so that it's common for few letters to be kept, or none.
+fn sparse_phrase(edit rng: random.Rng) -> Phrase {
+  lines: List<Text> = ["", "", "", "", "", "A", "A  B", "B  A"]
+  phrase(List.filled_by(1 + rng.below(7), _ => lines[rng.below(lines.size)]).join("\n"))
+}
+
+test "the letters that aren't kept take the shortest trips between their places on the stage" (
+  seed: u64,
+) {
+  var rng = random.new(seed)
+  for _ in 0..100 {
+    before = sparse_phrase(edit rng)
+    after = sparse_phrase(edit rng)
+    kept = subsequence.keep(before, after)
+    rows = Stage(before, after, kept.line_shift, line_distance, false)
+    hops = matched(before, after).pairs.filter(pair => not kept.pairs.has(pair))
+    expect (hops.size, -hops.sum(pair => squared_trip(rows, pair.from, pair.to)))
+      == best_by_trying_all(
+        rows,
+        before.letters.filter(letter => kept.pairs.all(pair => pair.from != letter)),
+        after.letters.filter(letter => kept.pairs.all(pair => pair.to != letter)),
+      )
+  }
 }
