@@ -79,7 +79,7 @@ spec fn keeps_to(
 pub fn change(before: Phrase, after: Phrase, lane: Int) -> Scene {
   claim keeps_to(
     result,
-    matching.match_letters(before, after, subsequence.keep(before, after).pairs),
+    matching.match_letters(before, after, subsequence.keep(before, after)),
     before,
     after,
     lane,
@@ -100,7 +100,7 @@ pub fn change(before: Phrase, after: Phrase, lane: Int) -> Scene {
   }
 
   kept = subsequence.keep(before, after)
-  matched = matching.match_letters(before, after, kept.pairs)
+  matched = matching.match_letters(before, after, kept)
   var plan = Plan(before, after, kept, matched, lane)
   hoppers = plan.clear_and_slide(kept, matched)
   plan.route(hoppers)

@@ -77,7 +77,7 @@ test "the route of last resort works for every letter" (a: Keys, b: Keys) {
   (before, after) = (phrase(typed(a + b)), phrase(typed(b.reversed() + a)))
   lane = stage.lane_height([before, after])
   kept = subsequence.keep(before, after)
-  matched = matching.match_letters(before, after, kept.pairs)
+  matched = matching.match_letters(before, after, kept)
   var plan = Plan(before, after, kept, matched, lane)
   for id in plan.clear_and_slide(kept, matched) { plan.send_by_the_margin(id) }
   plan.bring_in(matched.missing)

@@ -1,7 +1,7 @@
 // Decides which letter goes where, and which letters leave or arrive.
 import graph
 import ./layout { Letter, Phrase }
-import ./subsequence { Pair, is_common_sequence }
+import ./subsequence { Kept, Pair, is_common_sequence }
 
 // For choosing among repeated letters, a change of line counts as this much distance.
 const line_distance = 400
@@ -32,22 +32,22 @@ pub spec fn Matching.joins_identical_letters(self) -> Bool {
   }
 }
 
-// `kept` are the pairs that stay on the baseline. The others get the shortest trips that are left.
-pub fn match_letters(before: Phrase, after: Phrase, kept: [Pair]) -> Matching {
-  proved require is_common_sequence(kept, before.letters, after.letters)
+// The kept pairs stay on the baseline. The other letters get the shortest trips that are left.
+pub fn match_letters(before: Phrase, after: Phrase, kept: Kept) -> Matching {
+  proved require is_common_sequence(kept.pairs, before.letters, after.letters)
   claim result.accounts_for(before.letters, after.letters) and result.joins_identical_letters()
   claim if is_anagram(before.letters, after.letters) {
     result.spare.is_empty() and result.missing.is_empty()
   }
 
-  claim kept.is_prefix_of(result.pairs)
+  claim kept.pairs.is_prefix_of(result.pairs)
 
   var sources = copy before.letters, targets = copy after.letters
-  for done, pair in kept {
+  for done, pair in kept.pairs {
     invariant every letter: Letter {
-      kept[..done].count(each => each.from == letter) + sources.count_of(letter)
+      kept.pairs[..done].count(each => each.from == letter) + sources.count_of(letter)
           == before.letters.count_of(letter)
-        and kept[..done].count(each => each.to == letter) + targets.count_of(letter)
+        and kept.pairs[..done].count(each => each.to == letter) + targets.count_of(letter)
           == after.letters.count_of(letter)
     }
 
@@ -58,8 +58,8 @@ pub fn match_letters(before: Phrase, after: Phrase, kept: [Pair]) -> Matching {
 
     // No letter is kept twice, so neither of these panics.
     prove sources.has(pair.from) and targets.has(pair.to) by {
-      prove kept[..done].count(each => each.from == pair.from) == 0
-      prove kept[..done].count(each => each.to == pair.to) == 0
+      prove kept.pairs[..done].count(each => each.from == pair.from) == 0
+      prove kept.pairs[..done].count(each => each.to == pair.to) == 0
     }
 
     _ = sources.remove(sources.find(pair.from) else panic("a letter is kept twice"))
@@ -67,8 +67,7 @@ pub fn match_letters(before: Phrase, after: Phrase, kept: [Pair]) -> Matching {
   }
 
   // The wishes only decide the order of the letters, so the claims don't depend on them.
-  line_shift = kept.first().map(pair => pair.to.line - pair.from.line) else 0
-  wishes = shortest_trips(sources, targets, line_shift)
+  wishes = shortest_trips(sources, targets, kept.line_shift)
   from_rank = Map.of_pairs(List.filled_by(wishes.size, rank => (wishes[rank].from, rank)))
   to_rank = Map.of_pairs(List.filled_by(wishes.size, rank => (wishes[rank].to, rank)))
   others = pair_in_order(
@@ -76,7 +75,7 @@ pub fn match_letters(before: Phrase, after: Phrase, kept: [Pair]) -> Matching {
     targets.sorted_by(letter => to_rank.get(letter) else wishes.size),
   )
 
-  Matching { ..others, pairs: kept + others.pairs }
+  Matching { ..others, pairs: kept.pairs + others.pairs }
 }
 
 // Pairs the first A with the first A, the second with the second, and so on.

@@ -3,7 +3,7 @@ import ./samples { Key, phrase, typed }
 import ./stage { Stage }
 
 fn matched(before: Phrase, after: Phrase) -> Matching {
-  match_letters(before, after, subsequence.keep(before, after).pairs)
+  match_letters(before, after, subsequence.keep(before, after))
 }
 
 // For each letter of the first phrase, returns its position in the second, or -1 if it leaves.
