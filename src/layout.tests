@@ -71,3 +71,7 @@ test "a line breaks at each newline, and otherwise only at spaces, and keeps its
 
   expect unread.is_empty()
 }
+
+test "accents that are typed separately don't widen the lines" {
+  expect suitable_width(["e\u{301}te\u{301} ".repeat(7)]) == suitable_width(["été ".repeat(7)])
+}
