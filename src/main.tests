@@ -63,3 +63,22 @@ test "a long phrase gets wider lines, unless a width is given" with scenarios {
     expect run_command("'{text}'") != run_command("'{text}' --width 20")
   })
 }
+
+table Word | text: Str {
+  plain    | "tea"
+  acute    | "été"
+  mixed    | "Ångström"
+  cedilla  | "ça"
+}
+
+// The title quotes the phrases as they were typed.
+fn drawing(arguments: Str) -> Text {
+  run_command(arguments).stdout.cut_text("</title>").1 else panic("there's no picture")
+}
+
+test "the picture is the same however the accents were typed" (words: List<Word>) with scenarios {
+  with_tool(() => {
+    arguments = "'{words.map(word => word.text).join(" ")}' {each("", "--capitals", "--width 9")}"
+    expect drawing(unicode.nfd(arguments)) == drawing(arguments)
+  })
+}
