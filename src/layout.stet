@@ -46,7 +46,7 @@ spec fn spelling(letters: [Letter]) -> [Char] { letters.map(letter => letter.cha
 
 // The lines move apart for a change, so a long phrase needs wide lines, or the picture is a tower.
 pub fn suitable_width(texts: [Text]) -> Int {
-  longest = texts.map(text => text.char_count()).max() else 0
+  longest = texts.map(text => unicode.nfc(text).char_count()).max() else 0
   max(20, (14 * longest).isqrt())
 }
 
