@@ -34,8 +34,8 @@ They cover the runs that finish, and they stop before the film is written as an 
 **Proved:**
 - A phrase is set with all of its letters and no others, in order, once its accents are composed.
   It's only refused for a character that the font lacks.
-- The film rests on each phrase in turn, and ends on the first. At rest, each of the phrase's letters
-  is solid and still in its place, and nothing else can be seen.
+- The film rests on each phrase in turn for the whole hold, and ends on the first. At rest, each of
+  the phrase's letters is solid and still in its place, and nothing else can be seen.
 - Only identical letters are paired. Each letter is paired, dropped or brought in exactly once, and
   none is dropped while an identical one is brought in.
 - The film keeps to that matching. A paired letter goes from its one place to the other, as the same
@@ -56,8 +56,8 @@ can be seen overlap anywhere in the film: in a change, a rest or a join, or betw
 - That the SVG shows the film. The tests compare its markup, and play its text back to look at each
   frame, the spelling, overlaps, the edges of the picture and the seam of the loop. None uses a
   browser.
-- Spaces, line breaks and centering, how long each frame lasts, and that the command passes its
-  phrases and options on.
+- Spaces, line breaks and centering, how long the frames of a change last, and that the command
+  passes its phrases and options on.
 - That the chosen letters really slide along their baselines, that the others hop with staggered
   starts, and that repeated letters take short trips.
 - That a plan is always found.

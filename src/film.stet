@@ -73,6 +73,10 @@ spec fn Life.never_fades(self, first: Int, last: Int) -> Bool {
   @is_hidden(first, last) or every frame in first..last + 1 { @at(frame).opacity == 100 }
 }
 
+spec fn lasts(times: [Duration], frame: Int, time: Duration) -> Bool {
+  0 <= frame < times.size - 1 and times[frame + 1] == times[frame] + time
+}
+
 // One phrase's share of the film, from frame `first` to frame `last`.
 spec data Passage { first: Int, last: Int, before: Phrase, after: Phrase, lane: Int, played: Scene }
 
@@ -108,6 +112,8 @@ pub fn shoot(phrases: [Phrase], hold: Duration) -> Film {
     }.is_shown_by(result.lives)
   }
 
+  claim every cue in result.cues[..phrases.size] { lasts(result.times, cue, hold) }
+
   lane = stage.lane_height(phrases)
   title = phrases.map(phrase => phrase.text.replace("\n", " ")).join(" → ")
   var film = Film(title, phrases[0], lane)
@@ -116,6 +122,7 @@ pub fn shoot(phrases: [Phrase], hold: Duration) -> Film {
     invariant film.cues.size == at + 1
       and film.cues[0] == 0
       and film.cues[at] == film.times.size - 1
+    invariant every cue in film.cues[..at] { lasts(film.times, cue, hold) }
 
     // The last frame so far shows the phrase that the next change starts from.
     invariant show_just(sights(film.lives, film.times.size - 1), phrases[at % phrases.size], lane)
@@ -179,6 +186,7 @@ fn Film.new(title: Str, phrase: Phrase, lane: Int) -> Film {
 fn Film.add(edit self, hold: Duration, played: Scene) {
   claim @times.size == old @times.size + played.last_tick + 1
     and @cues == old @cues + [@times.size - 1]
+  claim (old @times).is_prefix_of(@times) and lasts(@times, old @times.size - 1, hold)
   claim are_joined(old @lives, @lives, played, old @times.size)
 
   (start, opening) = (@times.size, @length() + hold)
