@@ -21,10 +21,12 @@ SVG has its own stroke letters and no script, so it plays in a browser or in an 
 | `--hold TIME` | How long each phrase rests, from `100ms` to `60s`. The default is `2s`. |
 | `--capitals` | Draw every letter as a capital. Without it, `L` and `l` are different letters. |
 
-The font has printable ASCII, curly quotes, dashes, the ellipsis, and Latin letters with one common
-accent. Any other character is refused with exit code 2, as is a bad option. A failed save gives 1.
+The font has printable ASCII, curly quotes, dashes, the ellipsis, and Latin letters with one grave,
+acute, circumflex, tilde, macron, diaeresis, ring, caron or cedilla. Any other character, such as ż,
+ğ or ø, is refused with exit code 2, as is a bad option. A failed save gives 1.
 
-A sentence takes under a second to plan, 400 characters about 6 s, and 1,600 about 90 s.
+A sentence takes under a second to plan, 400 characters about 6 s, and 1,600 about 90 s. Long phrases
+also play for longer: a change of 400 characters lasts over 20 s, and one of 1,600 about a minute.
 
 ## How sure it is
 
@@ -59,7 +61,7 @@ can be seen overlap anywhere in the film: in a change, a rest or a join, or betw
 - Spaces, line breaks and centering, how long the frames of a change last, and that the command
   passes its phrases and options on.
 - That the chosen letters really slide along their baselines, that the others hop with staggered
-  starts, and that repeated letters take short trips.
+  starts and in the right colors, and that repeated letters take the shortest trips.
 - That a plan is always found.
 
 ## The code
