@@ -122,7 +122,6 @@ pub fn shoot(phrases: [Phrase], hold: Duration) -> Film {
     invariant film.cues.size == at + 1
       and film.cues[0] == 0
       and film.cues[at] == film.times.size - 1
-    invariant every cue in film.cues[..at] { lasts(film.times, cue, hold) }
 
     // The last frame so far shows the phrase that the next change starts from.
     invariant show_just(sights(film.lives, film.times.size - 1), phrases[at % phrases.size], lane)

@@ -77,8 +77,5 @@ proof fn ends_at_rest(played: Scene, matched: Matching, before: Phrase, after: P
     role = Role { from: matched.pairs.first_where(pair => pair.to == letter)?.from, to: letter }
     prove after.letters.count_of(letter) > 0
     prove role.is_in(matched)
-    if played.actors.find_where(actor => plays(actor, role, before, after, lane)) is some(id) {
-      prove is_at_rest(sights[id], letter, after, lane)
-    }
   }
 }

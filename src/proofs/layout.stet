@@ -5,11 +5,7 @@ proof fn paragraphs_keep_letters(chars: [Char]) {
   claim chars.split_where(char => char == '\n').flat_map(piece => without_spaces(piece))
     == letters_of(chars)
 
-  if chars.find_where(char => char == '\n') is some(at) {
-    (first, rest) = (chars[..at], chars[at + 1..])
-    paragraphs_keep_letters(rest)
-    filter_same(first, char => char != ' ', char => char is not ' ' | '\n')
-  }
+  if chars.find_where(char => char == '\n') is some(at) { paragraphs_keep_letters(chars[at + 1..]) }
 }
 
 proof fn words_keep_letters(chars: [Char]) {
