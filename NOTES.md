@@ -1,33 +1,28 @@
 # Notes
 
 ## Open questions
-- **Are `L` and `l` the same letter?** The spec matches "identical" letters and spells each phrase
-  "exactly as given", so here they are different, and so are `e` and `é`. Punctuation marks count as
-  letters, and spaces don't. "Listen" and "Silent" are therefore not a true anagram, unless
-  `--capitals` is given.
-- **What is the longest common sequence of phrases with several lines?** A letter that changes line
-  can't stay on its baseline, so here each line keeps a longest sequence that it has in common with
-  the line that replaces it. Wrapping can therefore leave fewer letters sliding than one line would.
-- **Must the kept letters stay in order while they slide?** The spec only has them slide without
-  overlapping, so here a high mark may pass over a low one. From `V’,` to `’,V`, the comma goes under
-  the apostrophe and ahead of it for a moment. It could wait instead, in a slightly longer change.
-- **Should `--capitals` accept ǰ, ẗ, ẘ and ẙ?** Unicode has no one character for their capitals, so
-  here they're refused, with a message that names the bare accent. They could stay small instead.
+None.
 
 ## Rules that must always hold
 1. Each resting phrase is spelled exactly as I gave it.
-2. No letter turns into a different one.
-3. For a true anagram, nothing enters or leaves.
-4. Letters never overlap, in any frame.
+2. No letter turns into a different one. With `--puzzle`, it only ever turns into its own other case.
+3. For a true anagram, nothing enters or leaves. With `--puzzle`, marks don't count, and may fade.
+4. Nothing that can be seen overlaps, in any frame, whichever shape a letter has.
 5. A longest common sequence stays on the baseline, and only the other letters hop.
 6. Any phrases that can be drawn get their animation, even if the letters have to go one at a time.
 7. The picture goes through all my phrases in order, and back to the first without a jump.
+8. The report and the picture agree. With the same options, what's reported as spare or missing is
+   exactly what drops out or arrives.
+9. Without `--puzzle` and `--check`, every picture is as it was before they were added.
 
 ## Other rules that a user would notice
+- Without `--puzzle`, `L` and `l` are different letters, and marks count. Spaces never count.
 - Lines are centered, and wrapped to even lengths. A word is never split, even if it's too long.
 - Spaces between words are kept, however many there are. Those at the ends of a line aren't drawn.
 - Several lines move apart to make lanes for a change, and close up again afterward.
 - If the phrases differ in their number of lines, the shorter one lines up where most letters stay.
+- The longest common sequence is chosen line by line, so wrapping can leave fewer letters sliding.
+- Kept marks may pass each other as they slide, as a comma does under an apostrophe.
 - Of several longest sequences, the one that slides least is kept. The other repeated letters take
   the trips that are shortest together, by the sum of their squares. Going to the next line counts as
   about six capitals' width.
@@ -38,4 +33,10 @@
 - A phrase may be empty, so that everything drops out. A single phrase gives a still picture.
 - A viewer that doesn't animate shows the first phrase. The same input always gives the same SVG.
 - An accent replaces the dot of an i or a j, and the cedilla of ģ is a turned comma above it.
-- With `--capitals`, ß becomes SS.
+- With `--capitals`, ß becomes SS, and ǰ, ẗ, ẘ and ẙ are refused.
+- With `--puzzle`, a letter changes case once, in one step, and stays solid. A hopper does it halfway
+  through its flight, and a slider as near halfway as it has room to.
+- With `--puzzle`, a mark that fades keeps its place in its line, so it rises or sinks with the line
+  if the lines move. They don't move apart just for marks to fade.
+- `--check` lists each character as often as it's over or short, with accents composed, in Unicode
+  order. With `--puzzle` it lists capitals, except for ǰ, ẗ, ẘ and ẙ, which have none.
