@@ -3,6 +3,7 @@ import cli
 import io
 import system
 import unicode
+import ./anagrams
 import ./film
 import ./layout
 import ./svg
@@ -18,7 +19,10 @@ data Options {
   width: Width?,    // wrap lines at this many characters (default: 20, or more for long phrases)
   hold: Hold = 2s,  // how long each phrase rests
   capitals: Bool,   // draw every letter as a capital, so that Listen is an anagram of Silent
+  check: Bool,      // instead of the picture, report which are anagrams, and what's over or short
 }
+  where not check or phrases.size >= 2, "--check needs two phrases, or more",
+    not check or out is none, "--check prints its report, so it can't be used with -o"
 
 Options is cli.Cli {
   phrases as "PHRASE", out as "-o --out FILE", width as "-w --width N", hold as "--hold TIME"
@@ -33,10 +37,18 @@ fn describe(char: Char) -> Text {
   if char.is_unsafe_to_print() or char.is_space() { code } else { "{char} ({code})" }
 }
 
+fn print_check(phrases: [layout.Phrase]) -> u8 {
+  checked = anagrams.check(phrases)
+  io.write_stdout(checked.text) catch e { return report(1, "{e}") }
+  if checked.are_all_anagrams { 0 } else { 3 }
+}
+
 fn main() -> u8 {
   options = cli.read<Options>("letters") catch e { return cli.report(e) }
   texts = options.phrases.map(text => if options.capitals { unicode.upper(text) } else { text })
-  width = options.width else layout.suitable_width(texts)
+
+  // A report doesn't depend on where the lines break, and wide ones are slow to even out.
+  width = if options.check { 1 } else { options.width else layout.suitable_width(texts) }
   var phrases = List<layout.Phrase>()
   for text in texts {
     if system.raw_name_bytes(text).utf8() is none {
@@ -48,6 +60,7 @@ fn main() -> u8 {
     })
   }
 
+  if options.check { return print_check(phrases) }
   picture = svg.render(film.shoot(phrases, options.hold))
   io.save_or_print(options.out?.path(), add => add(picture)) catch e { return report(1, "{e}") }
 

@@ -82,3 +82,34 @@ test "the picture is the same however the accents were typed" (words: List<Word>
     expect drawing(unicode.nfd(arguments)) == drawing(arguments)
   })
 }
+
+test "--check prints a report, and exits with 3 unless all are anagrams" with scenarios {
+  with_tool(() => {
+    expect run_command("--check LEMON MELON") == CommandResult { stdout: "1 to 2: anagram (5)\n" }
+    expect run_command(`--check "A decimal point" "I'm a dot in place"`) == CommandResult {
+      exit_code: 3,
+      stdout: "1 to 2: not an anagram\n  spare: A i\n  missing: ' I a\n",
+    }
+
+    expect run_command(`--check --capitals "Slot machines" "Cash lost in 'em"`)
+      == CommandResult { exit_code: 3, stdout: "1 to 2: not an anagram\n  missing: '\n" }
+    expect run_command("--check --capitals Maß Sams -w 2 --hold 1s").stdout
+      == "1 to 2: anagram (4)\n"
+  })
+}
+
+test "--check refuses a lone phrase, -o, and whatever the picture would" with scenarios {
+  with_tool(() => {
+    (arguments, reason) = each(
+      ("LEMON", "two"),
+      ("LEMON MELON -o report.txt", "-o"),
+      ("a a Søren", "phrase 3: the font has no ø (U+00F8)"),
+      ("--capitals ǰ ǰ", "U+030C"),
+      ("a a --width 0", "at least 1"),
+      ("a a --hold 0s", "100ms"),
+    )
+    refusal = run_command("--check {arguments}")
+    expect refusal.exit_code == 2 and refusal.stdout == "" and refusal.stderr.contains(reason)
+    expect read_file("report.txt") is none
+  })
+}

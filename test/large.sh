@@ -21,3 +21,12 @@ gap=$(printf '%120000s' '')
 "$PROGRAM" --width 200000 "a${gap}b" "b${gap}a" -o far.svg
 test "$(grep -c '^<path ' far.svg)" -eq 2
 test "$(grep -c 'attributeName="opacity"' far.svg)" -eq 0
+
+# A report on phrases of 10,000 characters takes under a second, even at the slowest width.
+first=$(printf '%5000s' '' | sed 's/ /a /g')
+other=$(printf '%5000s' '' | sed 's/ /b /g')
+code=0
+timeout 1 "$PROGRAM" --check --width 9998 "$first" "$first" "$other" > report.txt || code=$?
+test "$code" = 3
+test "$(head -n 1 report.txt)" = '1 to 2: anagram (5000)'
+test "$(sed -n 3p report.txt)" = "  spare: ${first% }"

@@ -1,0 +1,47 @@
+import ./choreography
+import ./samples { Keys, phrase, typed }
+import ./scene { Errand, Scene }
+import ./stage
+
+fn report_on(texts: [Text]) -> Report { check(texts.map(text => phrase(text))) }
+
+expect report_on(["LEMON", "NO\nELM"])
+  == Report { text: "1 to 2: anagram (5)\n", are_all_anagrams: true }
+
+expect report_on(["", " \n "]) == Report { text: "1 to 2: anagram (0)\n", are_all_anagrams: true }
+expect report_on(["e\u{301}", "é"]).are_all_anagrams
+
+test "from three phrases on, the last is compared with the first" {
+  expect report_on(["EEL", "LEE", "SL7"]) == Report {
+    text: """
+      1 to 2: anagram (3)
+      2 to 3: not an anagram
+        spare: E E
+        missing: 7 S
+      3 to 1: not an anagram
+        spare: 7 S
+        missing: E E
+
+      """,
+    are_all_anagrams: false,
+  }
+}
+
+test "characters are listed in Unicode order, and an empty list is left out" {
+  expect report_on(["…zéZ!", ""]).text == "1 to 2: not an anagram\n  spare: ! Z z é …\n"
+  expect report_on(["a", "aaa"]).text == "1 to 2: not an anagram\n  missing: a a\n"
+}
+
+fn chars_seen(played: Scene, errand: Errand) -> List<Char> {
+  played.actors
+    .filter(actor => actor.poses.any(pose => pose.tint?.errand == errand))
+    .map(actor => actor.char)
+    .sorted()
+}
+
+test "what's spare or missing is just what drops out or arrives" (a: Keys, b: Keys) {
+  (before, after) = (phrase(typed(a)), phrase(typed(b)))
+  played = choreography.change(before, after, stage.lane_height([before, after]))
+  Comparison { spare, missing, .. } = compare(before, after)
+  expect spare == chars_seen(played, :leaving) and missing == chars_seen(played, :arriving)
+}
