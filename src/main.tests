@@ -1,4 +1,6 @@
 // These tests run the real main on a simulated machine.
+import codec
+import sha256
 import server/scenarios { CommandResult, read_file, run_command }
 
 fn with_tool(scene: fn()) { scenarios.run(main, autostart: false, scene) }
@@ -111,5 +113,20 @@ test "--check refuses a lone phrase, -o, and whatever the picture would" with sc
     refusal = run_command("--check {arguments}")
     expect refusal.exit_code == 2 and refusal.stdout == "" and refusal.stderr.contains(reason)
     expect read_file("report.txt") is none
+  })
+}
+
+// These are the digests of what the program drew before it had --puzzle and --check.
+test "without the newer options, the pictures are as they were" with scenarios {
+  with_tool(() => {
+    (arguments, digest) = each(
+      ("LEMON MELON", "4e8f341382d3079f"),
+      ("Listen Silent! 'Tinsels, 7s'", "62cbb982137a2a4a"),
+      (`-w 9 "A decimal point" "I'm a dot in place!"`, "ead1d3b05b90c305"),
+      (`--capitals "Slot machines" "Cash lost in 'em" ""`, "f4867a0f1ba90f3e"),
+      ("'one,\ntwo' 'one\ntwo.'", "ba5ea47faa7940ea"),
+      ("'Î Wig, été' 'î wIG ÉTÉ'", "9162e225babc4134"),
+    )
+    expect codec.hex(sha256.sha256(run_command(arguments).stdout)).first_bytes(16) == digest
   })
 }
