@@ -35,7 +35,7 @@ test "characters are listed in Unicode order, and an empty list is left out" {
 fn chars_seen(played: Scene, errand: Errand) -> List<Char> {
   played.actors
     .filter(actor => actor.poses.any(pose => pose.tint?.errand == errand))
-    .map(actor => actor.char)
+    .map(actor => actor.poses[0].shape.char)
     .sorted()
 }
 

@@ -6,6 +6,7 @@
 // a letter that was planned before it. At worst that's when all of those have stopped.
 part hopping, proofs/choreography
 
+import ./font { Shape }
 import ./geometry { Point }
 import ./layout { Letter, Phrase }
 import ./matching { Matching, is_anagram }
@@ -44,16 +45,17 @@ spec fn Role.is_in(self, matched: Matching) -> Bool {
 spec fn plays(actor: Actor, role: Role, before: Phrase, after: Phrase, lane: Int) -> Bool {
   actor.poses.size > 0
     and (if role.from is some(from) {
-      is_at_rest(actor.sight(0), from, before, lane)
+      is_at_rest(actor.poses[0], from, before, lane)
     } else {
       actor.arrives()
     })
     and (if role.to is some(to) {
-      is_at_rest(actor.sight(actor.poses.size - 1), to, after, lane)
+      is_at_rest(actor.poses[actor.poses.size - 1], to, after, lane)
     } else {
       actor.leaves()
     })
     and (role.from is none or role.to is none or actor.is_solid())
+    and every pose in actor.poses { pose.shape == actor.poses[0].shape }
 }
 
 // Every role is played, and no actor does anything else.
@@ -91,7 +93,9 @@ pub fn change(before: Phrase, after: Phrase, lane: Int) -> Scene {
   claim every actor in result.actors { actor.is_solid() or actor.leaves() or actor.arrives() }
   claim every gone in result.actors {
     every new in result.actors {
-      if gone.leaves() and new.arrives() { gone.char != new.char }
+      if gone.leaves() and new.arrives() {
+        gone.poses[0].shape.char != new.poses[new.poses.size - 1].shape.char
+      }
     }
   }
 
@@ -293,7 +297,7 @@ fn Plan.perform(self, before: Phrase, after: Phrase) -> Scene {
     poses = opening[id].map(at => part.pose(0, at))
       + List.filled_by(last_tick - 1, step => part.pose(step + 1, part.track.at(step + 1)))
       + closing[id].map(at => part.pose(last_tick, at))
-    Actor { char: part.char, box: part.who.box, poses }
+    Actor { poses }
   })
 
   tick_count = actors.first().map(actor => actor.poses.size - 1) else 1
@@ -316,7 +320,7 @@ fn in_unison(moves: [(Point, Point)]) -> List<List<Point>> {
 }
 
 fn Part.pose(self, tick: Int, at: Point) -> Pose {
-  claim result.at == at
+  claim result.at == at and result.shape == Shape { char: @char, box: @who.box }
   claim if @who.presence is :staying { result.opacity == 100 }
   claim if tick <= @track.start {
     if @who.presence is :arriving {
@@ -343,7 +347,7 @@ fn Part.pose(self, tick: Int, at: Point) -> Pose {
     :arriving => 100 - 100 * (ticks - done).pow(2) / ticks.pow(2)
   }
 
-  Pose { at, opacity, tint: @tint(done) }
+  Pose { shape: Shape { char: @char, box: @who.box }, at, opacity, tint: @tint(done) }
 }
 
 // `done` is the number of ticks since the track started.

@@ -9,7 +9,7 @@ fn showing(played: Scene, tick: Int) -> List<(Int, Int, Char, Int)> {
       actor => (
         actor.poses[tick].at.y,
         actor.poses[tick].at.x,
-        actor.char,
+        actor.poses[tick].shape.char,
         actor.poses[tick].opacity,
       )
     )
@@ -37,6 +37,8 @@ fn play(first: Str, second: Str, width: Int = 20) -> Scene {
 
   played
 }
+
+fn Actor.char(self) -> Char { @poses[0].shape.char }
 
 fn Actor.keeps_baseline(self) -> Bool { @poses.all(pose => pose.at.y == @poses[0].at.y) }
 
@@ -95,8 +97,8 @@ test "no two hoppers start together" (keys: Keys) {
 test "L goes over, M goes under, and they're in the air together" {
   played = play("LEMON", "MELON")
   [l, m] = played.actors.filter(actor => not actor.keeps_baseline()) else panic("two should hop")
-  expect l.char == 'L' and l.poses.all(pose => pose.at.y <= 0)
-  expect m.char == 'M' and m.poses.all(pose => pose.at.y >= 0)
+  expect l.char() == 'L' and l.poses.all(pose => pose.at.y <= 0)
+  expect m.char() == 'M' and m.poses.all(pose => pose.at.y >= 0)
   expect List
     .filled_by(played.last_tick, tick => tick)
     .any(tick => l.poses[tick].at.y < 0 < m.poses[tick].at.y)
@@ -109,7 +111,7 @@ test "a change across two lines takes only a few seconds" {
 
 test "each letter is tinted for what it does, and a kept one isn't" {
   errands = play("LEMONS", "MELONY").actors
-    .map(actor => (actor.char, actor.poses.filter_map(pose => pose.tint?.errand).first()))
+    .map(actor => (actor.char(), actor.poses.filter_map(pose => pose.tint?.errand).first()))
   expect errands.sorted_by(((char, _)) => char) == [
     ('E', none),
     ('L', :over),
@@ -134,7 +136,7 @@ test "on any number of lines, the kept letters hold their baselines, and the oth
   for letter in before.letters {
     start = stage.resting_place(letter, before, lane)
     actor = played.actors.first_where(
-      each_actor => each_actor.poses[0] == Pose { at: start, opacity: 100 }
+      each_actor => each_actor.poses[0] == Pose { shape: letter.shape(), at: start, opacity: 100 }
     ) else panic("a letter has no actor")
     heights = actor.poses.map(pose => pose.at.y)
     pair = kept.first_where(each_pair => each_pair.from == letter) else {
@@ -189,7 +191,7 @@ test "a letter that isn't kept hops, even if nothing would hit it" {
 
 // The P makes way by rising to the lane above it, but then it comes down and passes under the line.
 test "a hopper that waits above the line, and then goes under it, is tinted as going under" {
-  p = play("T>GPqET", ">qEPGTT").actors.first_where(actor => actor.char == 'P')
+  p = play("T>GPqET", ">qEPGTT").actors.first_where(actor => actor.char() == 'P')
     else panic("there's no P")
   expect p.poses.any(pose => pose.at.y < 0)
   expect p.poses.filter(pose => pose.at.y < 0).all(pose => pose.at.x == p.poses[0].at.x)

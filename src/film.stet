@@ -5,20 +5,18 @@ import ./choreography
 import ./geometry { Rect }
 import ./layout { Phrase }
 import ./matching { is_anagram }
-import ./scene { Actor, Pose, Scene, Sight, Step, never_meet, never_overlap }
+import ./scene { Actor, Pose, Scene, Step, never_meet, never_overlap }
 import ./stage { is_at_rest, show_just }
 
 // The letter has its first pose until `first_frame`, and keeps its last one afterward.
-pub data Life { char: Char, box: Rect, first_frame: Size, poses: List<Pose> } where poses.size > 0
+pub data Life { first_frame: Size, poses: List<Pose> } where poses.size > 0
 
 spec fn Life.at(self, frame: Int) -> Pose {
   @poses[max(0, min(frame - @first_frame, @poses.size - 1))]
 }
 
-spec fn Life.sight(self, frame: Int) -> Sight { Sight { char: @char, box: @box, pose: @at(frame) } }
-
 spec fn Life.step(self, frame: Int) -> Step {
-  Step { box: @box, from: @at(frame), to: @at(frame + 1) }
+  Step { box: @at(frame).shape.box, from: @at(frame), to: @at(frame + 1) }
 }
 
 // `times` has the time of each frame, and the letters move steadily from one frame to the next.
@@ -46,7 +44,7 @@ spec fn are_apart(lives: [Life], frame: Int) -> Bool {
   }
 }
 
-spec fn sights(lives: [Life], frame: Int) -> [Sight] { lives.map(life => life.sight(frame)) }
+spec fn sights(lives: [Life], frame: Int) -> [Pose] { lives.map(life => life.at(frame)) }
 
 // From frame `start`, each of the scene's actors is on the screen, and nothing else is.
 spec fn replay(lives: [Life], played: Scene, start: Int) -> Bool {
@@ -60,9 +58,7 @@ spec fn replay(lives: [Life], played: Scene, start: Int) -> Bool {
 }
 
 spec fn Life.follows(self, actor: Actor, start: Int) -> Bool {
-  @char == actor.char
-    and @box == actor.box
-    and every frame in start..start + actor.poses.size { @at(frame) == actor.poses[frame - start] }
+  every frame in start..start + actor.poses.size { @at(frame) == actor.poses[frame - start] }
 }
 
 spec fn Life.is_hidden(self, first: Int, last: Int) -> Bool {
@@ -171,10 +167,10 @@ fn Film.new(title: Str, phrase: Phrase, lane: Int) -> Film {
   claim show_just(sights(result.lives, 0), phrase, lane)
 
   lives = phrase.letters.map(letter => Life {
-    char: letter.char,
-    box: letter.box,
     first_frame: 0,
-    poses: [Pose { at: stage.resting_place(letter, phrase, lane), opacity: 100 }],
+    poses: [
+      Pose { shape: letter.shape(), at: stage.resting_place(letter, phrase, lane), opacity: 100 },
+    ],
   })
 
   proof rest_apart(lives, phrase, lane)
@@ -215,18 +211,14 @@ fn join(edit lives: List<Life>, played: Scene, start: Size) {
     edit life = lives[id]
     pose = life.poses[life.poses.size - 1]
     if pose.opacity <= 0 { continue }
-    actor = played.actors.first_where(
-      each => each.char == life.char and each.box == life.box and each.poses[0] == pose
-    ) else panic("a scene lacks a letter that's standing")
+    actor = played.actors.first_where(each => each.poses[0] == pose)
+      else panic("a scene lacks a letter that's standing")
     life.poses.extend(actor.poses)
   }
 
-  lives.append(played.actors.filter(actor => actor.poses[0].opacity <= 0).map(actor => Life {
-    char: actor.char,
-    box: actor.box,
-    first_frame: start,
-    poses: actor.poses,
-  }))
+  lives.append(played.actors
+    .filter(actor => actor.poses[0].opacity <= 0)
+    .map(actor => Life { first_frame: start, poses: actor.poses }))
 }
 
 pub fn Film.length(self) -> Duration { @times[@times.size - 1] }
@@ -250,7 +242,7 @@ pub fn Film.extent(self) -> Rect {
   var x = 0, y = 0
   for life in @lives {
     for pose in life.poses {
-      box = life.box.placed(pose.at)
+      box = pose.shape.box.placed(pose.at)
       x = max(x, max(-box.left, box.right))
       y = max(y, max(-box.top, box.bottom))
     }

@@ -6,7 +6,8 @@ fn film_of(texts: [Text]) -> Film { shoot(texts.map(text => phrase(text)), 1s) }
 expect film_of(["LEMON", "MELON", "NO\nELM"]).lives.size == 5
 
 // The T that comes back is a new one, since the first has dropped out.
-expect film_of(["CAT", "CAR"]).lives.map(life => "{life.char}").sorted().join("") == "ACRTT"
+expect film_of(["CAT", "CAR"]).lives.map(life => "{life.poses[0].shape.char}").sorted().join("")
+  == "ACRTT"
 
 test "every letter's keys run in order through the whole film" (a: samples.Keys, b: samples.Keys) {
   film = film_of([typed(a), typed(b), typed(a.reversed())])

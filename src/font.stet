@@ -18,6 +18,9 @@ pub type Segment = move(Point) | line(Point) | curve(control: Point, end: Point)
 // The origin is on the baseline, near the letter's left edge.
 pub data Glyph { segments: List<Segment>, box: Rect }
 
+// A character as it's drawn, with its glyph's box.
+pub data Shape { char: Char, box: Rect }
+
 // The pen never reaches the edge of the box, at a stroke's ends or at a curve's control point.
 spec fn Glyph.holds_its_ink(self) -> Bool {
   every segment in @segments {

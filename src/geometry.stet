@@ -16,6 +16,8 @@ pub fn Rect.around(points: [Point]) -> Rect? {
 
 pub spec fn Rect.has_area(self) -> Bool { @left < @right and @top < @bottom }
 
+pub fn Rect.is_empty(self) -> Bool { @right <= @left or @bottom <= @top }
+
 pub fn Rect.width(self) -> Int { @right - @left }
 
 pub fn Rect.height(self) -> Int { @bottom - @top }

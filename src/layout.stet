@@ -2,7 +2,7 @@
 part proofs/layout
 
 import unicode
-import ./font
+import ./font { Shape }
 import ./geometry { Rect }
 
 const letter_gap = 7
@@ -10,6 +10,8 @@ const space_width = 34
 
 // `x` is where the glyph's origin goes, and `box` is measured from that origin.
 pub data Letter { char: Char, line: Int, x: Int, box: Rect }
+
+pub fn Letter.shape(self) -> Shape { Shape { char: @char, box: @box } }
 
 pub type Phrase {
   pub readonly text: Text,

@@ -1,28 +1,21 @@
 // One phrase changing into the next, tick by tick. A Scene can't be made if its letters overlap.
 part proofs/scene
 
+import ./font { Shape }
 import ./geometry { Point, Rect, Sweep }
 
 pub const tick_time = 50ms
 
-// Between two ticks, a letter moves and fades at a steady rate. `opacity` is a percentage.
-pub data Pose { at: Point, opacity: Int, tint: Tint? = none }
+// Between two ticks, a letter moves and fades at a steady rate, and keeps the shape that it had at
+// the first. `opacity` is a percentage.
+pub data Pose { shape: Shape, at: Point, opacity: Int, tint: Tint? = none }
 
 // A letter that's off the baseline takes on the color of what it's doing.
 pub data Tint { errand: Errand, percent: Int }
 pub type Errand = over | under | leaving | arriving
 
-// An actor has one character for the whole scene, and a pose for every tick.
-pub data Actor { char: Char, box: Rect, poses: List<Pose> }
-
-// What a viewer has of one letter at one moment.
-pub data Sight { char: Char, box: Rect, pose: Pose }
-
-pub spec fn Actor.sight(self, tick: Int) -> Sight {
-  require 0 <= tick < @poses.size
-
-  Sight { char: @char, box: @box, pose: @poses[tick] }
-}
+// An actor has a pose for every tick.
+pub data Actor { poses: List<Pose> }
 
 pub spec fn Actor.is_solid(self) -> Bool {
   every pose in @poses { pose.opacity == 100 }
@@ -32,19 +25,27 @@ pub spec fn Actor.arrives(self) -> Bool { @poses.first()?.opacity == 0 }
 
 pub spec fn Actor.leaves(self) -> Bool { @poses.last()?.opacity == 0 }
 
+// No box is empty, and the letter has its last shape before it comes to rest.
+pub spec fn Actor.is_complete(self, last_tick: Int) -> Bool {
+  @poses.size == last_tick + 1
+    and last_tick > 0
+    and @poses[last_tick].shape == @poses[last_tick - 1].shape
+    and every pose in @poses { pose.shape.box.has_area() }
+}
+
 pub type Scene { pub readonly actors: List<Actor>, pub readonly last_tick: Size }
   claim @last_tick > 0
-  claim every actor in @actors { actor.poses.size == @last_tick + 1 and actor.box.has_area() }
+  claim every actor in @actors { actor.is_complete(@last_tick) }
 
   // Letters never overlap, at a tick or at any moment between two.
   claim every i in 0..@actors.size {
     every j in 0..i { never_overlap(@actors[i], @actors[j], @last_tick) }
   }
 
-pub spec fn Scene.sights(self, tick: Int) -> [Sight] {
+pub spec fn Scene.sights(self, tick: Int) -> [Pose] {
   require 0 <= tick <= @last_tick
 
-  @actors.map(actor => actor.sight(tick))
+  @actors.map(actor => actor.poses[tick])
 }
 
 pub spec fn never_overlap(a: Actor, b: Actor, last_tick: Int) -> Bool {
@@ -53,13 +54,13 @@ pub spec fn never_overlap(a: Actor, b: Actor, last_tick: Int) -> Bool {
   }
 }
 
-// A letter's steady move from one pose to the next.
+// A letter's steady move from one pose to the next. `box` is that of the first pose's shape.
 pub data Step { box: Rect, from: Pose, to: Pose }
 
 pub spec fn Actor.step(self, tick: Int) -> Step {
   require 0 <= tick < @poses.size - 1
 
-  Step { box: @box, from: @poses[tick], to: @poses[tick + 1] }
+  Step { box: @poses[tick].shape.box, from: @poses[tick], to: @poses[tick + 1] }
 }
 
 pub spec fn Step.shows(self) -> Bool { @from.opacity > 0 or @to.opacity > 0 }
@@ -81,14 +82,18 @@ pub spec fn never_meet(a: Step, b: Step) -> Bool {
   }
 }
 
-// Returns none if two letters might overlap, if a pose is missing, or if a box is empty.
+// Returns none if two letters might overlap, or if an actor isn't complete.
 pub fn Scene.checked(take actors: List<Actor>, last_tick: Size) -> Scene? {
   claim if result is some(played) {
     played.actors == old actors and played.last_tick == last_tick
   }
 
   if last_tick == 0 or actors.any(actor => actor.poses.size != last_tick + 1) { return none }
-  if actors.any(actor => actor.box.width() <= 0 or actor.box.height() <= 0) { return none }
+  if actors.any(actor => actor.poses[last_tick].shape != actor.poses[last_tick - 1].shape) {
+    return none
+  }
+
+  if actors.any(actor => actor.poses.any(pose => pose.shape.box.is_empty())) { return none }
   for i in 0..actors.size {
     for j in 0..i {
       if not keep_apart(actors[i], actors[j], last_tick) { return none }
@@ -121,5 +126,6 @@ fn Actor.shows_after(self, tick: Int) -> Bool {
 }
 
 fn Actor.sweep(self, tick: Int) -> Sweep {
-  Sweep { from: @box.placed(@poses[tick].at), to: @box.placed(@poses[tick + 1].at) }
+  box = @poses[tick].shape.box
+  Sweep { from: box.placed(@poses[tick].at), to: box.placed(@poses[tick + 1].at) }
 }

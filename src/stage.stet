@@ -5,7 +5,7 @@
 import ./font
 import ./geometry { Point, Rect }
 import ./layout { Letter, Phrase }
-import ./scene { Sight }
+import ./scene { Pose }
 
 // The space between the letters of one lane and the next, which leaves room to round a corner.
 const clearance = 24
@@ -49,22 +49,20 @@ pub spec fn is_resting_place(at: Point, letter: Letter, phrase: Phrase, lane: In
 }
 
 // The letter is in its place, solid, and in plain ink.
-pub spec fn is_at_rest(sight: Sight, letter: Letter, phrase: Phrase, lane: Int) -> Bool {
-  sight.char == letter.char
-    and sight.box == letter.box
-    and is_resting_place(sight.pose.at, letter, phrase, lane)
-    and sight.pose.opacity == 100
-    and sight.pose.tint is none
+pub spec fn is_at_rest(sight: Pose, letter: Letter, phrase: Phrase, lane: Int) -> Bool {
+  sight.shape == letter.shape()
+    and is_resting_place(sight.at, letter, phrase, lane)
+    and sight.opacity == 100
+    and sight.tint is none
 }
 
 // Every letter of the phrase is at rest, and nothing else can be seen.
-pub spec fn show_just(sights: [Sight], phrase: Phrase, lane: Int) -> Bool {
+pub spec fn show_just(sights: [Pose], phrase: Phrase, lane: Int) -> Bool {
   (every letter in phrase.letters {
     any sight in sights { is_at_rest(sight, letter, phrase, lane) }
   })
     and every sight in sights {
-      sight.pose.opacity <= 0
-        or any letter in phrase.letters { is_at_rest(sight, letter, phrase, lane) }
+      sight.opacity <= 0 or any letter in phrase.letters { is_at_rest(sight, letter, phrase, lane) }
     }
 }
 

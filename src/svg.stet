@@ -1,6 +1,6 @@
 // Writes a film as an SVG that animates itself, with no script.
 import markup
-import ./film { Film, Key, Life }
+import ./film { Film, Key }
 import ./font
 import ./scene { Errand, Tint }
 
@@ -21,7 +21,7 @@ table color_of(errand: Errand) -> Color {
 // A viewer that doesn't animate shows the first phrase.
 pub fn render(shot: Film) -> Text {
   view = shot.extent().grown(padding)
-  letters = shot.lives.map(life => letter(life, shot.keys(life), shot.length())).join("")
+  letters = shot.lives.map(life => letter(shot.keys(life), shot.length())).join("")
 
   // The title is the only part that holds the user's text, and so the only one that needs escaping.
   title: Html = "<title>{shot.title}</title>"
@@ -36,18 +36,28 @@ pub fn render(shot: Film) -> Text {
     """
 }
 
-fn letter(life: Life, keys: [Key], length: Duration) -> Text {
+fn letter(keys: [Key], length: Duration) -> Text {
+  shapes = Timeline(turning_points(keys), length, key => path_data(key.pose.shape.char))
   places = Timeline(keys, length, key => "{key.pose.at.x} {key.pose.at.y}")
   opacities = Timeline(keys, length, key => fraction(key.pose.opacity, 100, 2))
   colors = Timeline(keys, length, key => hex(tinted(key.pose.tint)))
   animations = places.element(`animateTransform attributeName="transform" type="translate"`, length)
     + opacities.element(`animate attributeName="opacity"`, length)
     + colors.element(`animate attributeName="stroke"`, length)
+    + shapes.element(`animate attributeName="d" calcMode="discrete"`, length)
   """
-    <path d="{path_data(life.char)}" transform="translate({places.values[0]})" opacity="{opacities.values[0]}">
+    <path d="{shapes.values[0]}" transform="translate({places.values[0]})" opacity="{opacities.values[0]}">
     {animations}</path>
 
     """
+}
+
+// The first key, each one that has a new shape, and the last. One path takes all the shapes in
+// turn, so a viewer can't show two at once, or none.
+fn turning_points(keys: [Key]) -> List<Key> {
+  var turns = copy keys[..keys.size - 1]
+  turns.dedup_by(key => key.pose.shape.char)
+  turns + [keys[keys.size - 1]]
 }
 
 fn tinted(tint: Tint?) -> Color {

@@ -1,4 +1,5 @@
 // These tests play the SVG's text back as a viewer would, and look at what's on the screen.
+import ./geometry { Point }
 import ./layout
 import ./samples { typed }
 
@@ -193,6 +194,21 @@ test "long phrases on several lines" {
 
 test "a lone phrase is a still picture" { expect watch(["Just <this> & that"]).seconds == 0.0 }
 
+test "a letter takes a new shape in one step, at the time of its key" {
+  keys = [(0s, 'L'), (1s, 'L'), (2s, 'l'), (3s, 'l'), (4s, 'L'), (5s, 'L')].map(((time, char)) => {
+    shape = layout.typeset("{char}", 20).letters[0].shape()
+    Key { time, pose: scene.Pose { shape, at: Point { x: 0, y: 0 }, opacity: 100 } }
+  })
+
+  (capital, small) = (path_data('L'), path_data('l'))
+  expect letter(keys, 5s) == """
+    <path d="{capital}" transform="translate(0 0)" opacity="1">
+    <animate attributeName="d" calcMode="discrete" dur="5s" repeatCount="indefinite" keyTimes="0;0.4;0.8;1" values="{capital};{small};{capital};{capital}"/>
+    </path>
+
+    """
+}
+
 test "the title is escaped" {
   picture = render(film.shoot([layout.typeset("a<b", 20), layout.typeset("&", 20)], 1s))
   expect picture.contains("<title>a&lt;b → &amp;</title>")
@@ -217,7 +233,7 @@ test "at every frame, each letter is where the film has it, and as solid" (
   expect viewer.key_times().all(time => times.has(time))
   for id, life in shot.lives {
     sprite = viewer.sprites[id]
-    expect sprite.char == life.char
+    expect sprite.char == life.poses[0].shape.char
     for frame, time in times {
       pose = life.poses[(frame - life.first_frame).clamp(0, life.poses.size - 1)]
       expect sprite.place.at(time) == [F64(pose.at.x), F64(pose.at.y)]

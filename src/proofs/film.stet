@@ -15,9 +15,7 @@ spec fn Life.ends_as(self, actor: Actor, start: Int) -> Bool {
 
 // Nothing about the letter differs up to frame `last`.
 spec fn Life.matches(self, earlier: Life, last: Int) -> Bool {
-  @char == earlier.char
-    and @box == earlier.box
-    and every frame in 0..last + 1 { @at(frame) == earlier.at(frame) }
+  every frame in 0..last + 1 { @at(frame) == earlier.at(frame) }
 }
 
 spec fn is_carried_on(earlier: Life, life: Life, played: Scene, start: Int) -> Bool {
@@ -37,7 +35,7 @@ spec fn are_joined(earlier: [Life], lives: [Life], played: Scene, start: Int) ->
 proof fn rest_apart(lives: [Life], phrase: Phrase, lane: Int) {
   require stage.fits_in_a_lane(phrase, lane), lives.size == phrase.letters.size
   require every id, life in lives {
-    life.poses.size == 1 and is_at_rest(life.sight(0), phrase.letters[id], phrase, lane)
+    life.poses.size == 1 and is_at_rest(life.at(0), phrase.letters[id], phrase, lane)
   }
 
   claim are_apart(lives, 0)
@@ -62,7 +60,7 @@ proof fn followers_stay_apart(
   start: Int,
   frame: Int,
 ) {
-  require last_tick > 0, first.poses.size == last_tick + 1, second.poses.size == last_tick + 1
+  require first.is_complete(last_tick), second.is_complete(last_tick)
   require a.ends_as(first, start), b.ends_as(second, start), never_overlap(first, second, last_tick)
   require start <= frame <= start + last_tick
   claim never_meet(a.step(frame), b.step(frame)) and never_meet(b.step(frame), a.step(frame))
@@ -197,7 +195,7 @@ proof fn still_shows(earlier: [Life], lives: [Life], played: Scene, start: Int, 
 // Two actors that can be seen don't start alike, since they would overlap.
 proof fn start_differently(played: Scene, i: Int, j: Int) {
   require 0 <= j < i < played.actors.size, played.actors[i].poses[0].opacity > 0
-  claim played.actors[i].sight(0) != played.actors[j].sight(0)
+  claim played.actors[i].poses[0] != played.actors[j].poses[0]
 
   scene.start_in_one_place(played.actors[i].step(0), played.actors[j].step(0))
 }
@@ -220,7 +218,7 @@ proof fn replays(
     any life in lives { life.follows(actor, start) }
   } by {
     // A letter is standing where the actor starts, and no other actor can have taken it.
-    if actor.poses[0].opacity > 0 and sights(earlier, start - 1).find(actor.sight(0)) is some(id) {
+    if actor.poses[0].opacity > 0 and sights(earlier, start - 1).find(actor.poses[0]) is some(id) {
       prove is_carried_on(earlier[id], lives[id], played, start)
       if played.actors.find_where(other => lives[id].ends_as(other, start)) is some(found) {
         if found != at { start_differently(played, max(at, found), min(at, found)) }
