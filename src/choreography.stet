@@ -244,7 +244,7 @@ fn Plan.add(edit self, role: Role, track: Track) -> Int {
     (none, to) => (to else panic("a role has no letter"), :arriving)
   }
 
-  who = Traveler { id: @parts.size, box: letter.box, presence }
+  who = Traveler { id: @parts.size, first_box: letter.box, last_box: letter.box, presence }
   @traffic.book(who, track)
   @parts.push(Part { who, char: letter.char, role, track })
   who.id
@@ -258,7 +258,8 @@ fn Plan.retrack(edit self, id: Int, track: Track) {
 }
 
 fn Plan.soonest(self, id: Int, points: [Point], window: Window) -> Track? {
-  Track { start: try @traffic.first_free_start(@parts[id].who, points, window), points }
+  turn = points.size / 2
+  Track { start: try @traffic.first_free_start(@parts[id].who, points, turn, window), points, turn }
 }
 
 fn Plan.target(self, id: Int) -> Point {
@@ -320,7 +321,7 @@ fn in_unison(moves: [(Point, Point)]) -> List<List<Point>> {
 }
 
 fn Part.pose(self, tick: Int, at: Point) -> Pose {
-  claim result.at == at and result.shape == Shape { char: @char, box: @who.box }
+  claim result.at == at and result.shape == Shape { char: @char, box: @who.first_box }
   claim if @who.presence is :staying { result.opacity == 100 }
   claim if tick <= @track.start {
     if @who.presence is :arriving {
@@ -347,7 +348,7 @@ fn Part.pose(self, tick: Int, at: Point) -> Pose {
     :arriving => 100 - 100 * (ticks - done).pow(2) / ticks.pow(2)
   }
 
-  Pose { shape: Shape { char: @char, box: @who.box }, at, opacity, tint: @tint(done) }
+  Pose { shape: Shape { char: @char, box: @who.first_box }, at, opacity, tint: @tint(done) }
 }
 
 // `done` is the number of ticks since the track started.

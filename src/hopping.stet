@@ -36,7 +36,7 @@ fn Plan.send_by_the_margin(edit self, id: Int) {
   claim @stage == old @stage and @roles() == (old self).roles()
 
   rise = @parts[id].track
-  corners = routes.by_the_margin(@stage, @parts[id].who.box, rise.at(0), @target(id))
+  corners = routes.by_the_margin(@stage, @parts[id].who.either_box(), rise.at(0), @target(id))
   flight = @soonest(id, motion.through(corners, 0), Window { since: rise.end() })
   @retrack(id, rise.followed_by(flight else panic("the margin never clears")))
 }
@@ -50,7 +50,7 @@ fn Plan.improve(edit self, id: Int, hoppers: [Int]) -> Bool {
   has_route = current.at(current.end()) == target
   var best = Best { track: none, cost: if has_route { cost(current) } else { traffic.forever } }
   (taken, rises) = (@other_starts(id, hoppers), @free_rises(id))
-  for corners in routes.through_lanes(@stage, who.box, source, target) {
+  for corners in routes.through_lanes(@stage, who.either_box(), source, target) {
     for rounding in roundings {
       points = motion.through(corners, rounding)
       if best.latest_start(points) < 0 { break }

@@ -1,8 +1,10 @@
 // Turns a route into a position for every tick.
 import ./geometry { Point }
 
-// The letter waits at its first point until `start`, and stays at its last one afterward.
-pub data Track { start: Int, points: List<Point> } where start >= 0, points.size > 0
+// The letter waits at its first point until `start`, and stays at its last one afterward. If it
+// has two shapes, it takes the second at the point numbered `turn`.
+pub data Track { start: Int, points: List<Point>, turn: Int? = none }
+  where start >= 0, points.size > 0
 
 pub fn Track.still(at: Point) -> Track { Track { start: 0, points: [at] } }
 
@@ -10,12 +12,18 @@ pub fn Track.end(self) -> Int { @start + @points.size - 1 }
 
 pub fn Track.at(self, tick: Int) -> Point { @points[(tick - @start).clamp(0, @points.size - 1)] }
 
+pub fn Track.has_turned(self, tick: Int) -> Bool { @turn is some(turn) and tick - @start >= turn }
+
 // Waits at the end of this track until `next` starts from there.
 pub fn Track.followed_by(self, next: Track) -> Track {
-  require next.start >= @end()
+  require next.start >= @end(), @turn is none
 
   waited = List.filled_by(next.start - @start, step => @at(@start + step))
-  Track { start: @start, points: waited + next.points }
+  Track {
+    start: @start,
+    points: waited + next.points,
+    turn: next.turn.map(turn => waited.size + turn),
+  }
 }
 
 // One straight part of a route.

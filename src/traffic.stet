@@ -17,7 +17,10 @@ pub table Presence | is_there_before: Bool | is_there_after: Bool {
   arriving         | false                 | true
 }
 
-pub data Traveler { id: Int, box: Rect, presence: Presence }
+// The boxes are those of its shapes before and after its track's turn.
+pub data Traveler { id: Int, first_box: Rect, last_box: Rect, presence: Presence }
+
+pub fn Traveler.either_box(self) -> Rect { @first_box.joined(@last_box) }
 
 data Booking { id: Int, when: Span, sweep: Sweep }
 
@@ -42,7 +45,8 @@ pub fn Traffic.book(edit self, who: Traveler, track: Track) {
     first = step
     while step + 1 < track.end()
         and track.at(step + 1) == track.at(first)
-        and track.at(step + 2) == track.at(first) {
+        and track.at(step + 2) == track.at(first)
+        and who.box(track, step + 1) == who.box(track, first) {
       step += 1
     }
 
@@ -52,7 +56,7 @@ pub fn Traffic.book(edit self, who: Traveler, track: Track) {
 }
 
 fn Traffic.add(edit self, who: Traveler, track: Track, first: Int, last: Int) {
-  sweep = who.sweep(track.at(first), track.at(first + 1))
+  sweep = who.sweep(track, first)
   for cell in cells_under(sweep) {
     @bookings.get_or_insert(cell, [])
       .push(Booking { id: who.id, when: Span { first, last }, sweep })
@@ -65,16 +69,23 @@ fn Traffic.add(edit self, who: Traveler, track: Track, first: Int, last: Int) {
 pub data Window { since: Int = 0, latest: Int = forever / 2, avoiding: [Span] = [] }
 
 // Returns the first tick at which the traveler can follow the points and then stay at the last one.
-pub fn Traffic.first_free_start(self, who: Traveler, points: [Point], window: Window) -> Int? {
+// It takes its second shape at the point numbered `turn`.
+pub fn Traffic.first_free_start(
+  self,
+  who: Traveler,
+  points: [Point],
+  turn: Int,
+  window: Window,
+) -> Int? {
   var start = window.since, latest = min(window.latest, forever / 2)
   if who.presence.is_there_before {
-    for busy in @busy_times(who, points[0], points[0]) {
+    for busy in @busy_times(who, moving(who.first_box, points[0], points[0])) {
       if busy.last >= window.since { latest = min(latest, busy.first) }
     }
   }
 
   steps = points.size - 1
-  for busy in @busy_times(who, points[steps], points[steps]) {
+  for busy in @busy_times(who, moving(who.last_box, points[steps], points[steps])) {
     start = max(start, busy.last + 1 - steps)
   }
 
@@ -82,7 +93,8 @@ pub fn Traffic.first_free_start(self, who: Traveler, points: [Point], window: Wi
   var blocked = copy window.avoiding
   for step in 0..steps {
     if start > latest { return none }
-    for busy in @busy_times(who, points[step], points[step + 1]) {
+    box = if step < turn { who.first_box } else { who.last_box }
+    for busy in @busy_times(who, moving(box, points[step], points[step + 1])) {
       span = Span { first: busy.first - step, last: busy.last - step }
       if span.first <= start {
         start = max(start, span.last + 1)
@@ -103,7 +115,7 @@ pub fn Traffic.first_free_start(self, who: Traveler, points: [Point], window: Wi
 // Whether the way is clear from the track's start to its end. It doesn't look before or after.
 pub fn Traffic.is_clear(self, who: Traveler, track: Track) -> Bool {
   for step in track.start..track.end() {
-    times = @busy_times(who, track.at(step), track.at(step + 1))
+    times = @busy_times(who, who.sweep(track, step))
     if times.any(busy => busy.first <= step <= busy.last) { return false }
   }
 
@@ -111,8 +123,7 @@ pub fn Traffic.is_clear(self, who: Traveler, track: Track) -> Bool {
 }
 
 // The times at which this one step would meet another letter.
-fn Traffic.busy_times(self, who: Traveler, from: Point, to: Point) -> List<Span> {
-  sweep = who.sweep(from, to)
+fn Traffic.busy_times(self, who: Traveler, sweep: Sweep) -> List<Span> {
   var times = List<Span>()
   for cell in cells_under(sweep) {
     bookings = @bookings.get(cell) else continue
@@ -126,8 +137,16 @@ fn Traffic.busy_times(self, who: Traveler, from: Point, to: Point) -> List<Span>
   times
 }
 
-fn Traveler.sweep(self, from: Point, to: Point) -> Sweep {
-  Sweep { from: @box.placed(from), to: @box.placed(to) }
+fn Traveler.box(self, track: Track, step: Int) -> Rect {
+  if track.has_turned(step) { @last_box } else { @first_box }
+}
+
+fn Traveler.sweep(self, track: Track, step: Int) -> Sweep {
+  moving(@box(track, step), track.at(step), track.at(step + 1))
+}
+
+fn moving(box: Rect, from: Point, to: Point) -> Sweep {
+  Sweep { from: box.placed(from), to: box.placed(to) }
 }
 
 fn cells_under(sweep: Sweep) -> List<(Int, Int)> {

@@ -25,7 +25,7 @@ spec fn Role.joins_twins(self) -> Bool {
 spec fn Part.suits_its_role(self) -> Bool {
   (@role.from else @role.to) is some(letter)
     and @char == letter.char
-    and @who.box == letter.box
+    and @who.first_box == letter.box
     and (@who.presence is :arriving) == (@role.from is none)
     and (@who.presence is :leaving) == (@role.to is none)
 }
