@@ -26,7 +26,9 @@ pub fn compare(before: Phrase, after: Phrase) -> Comparison {
   Comparison { count: had.size, spare: left_over(had, wanted), missing: left_over(wanted, had) }
 }
 
-fn counted(phrase: Phrase) -> List<Char> { phrase.letters.map(letter => letter.char) }
+fn counted(phrase: Phrase) -> List<Char> {
+  phrase.letters.filter(letter => letter.is_counted).map(letter => letter.form)
+}
 
 // What remains of `chars` once each of `others` has canceled one like it, in Unicode order.
 fn left_over(chars: [Char], others: [Char]) -> List<Char> {

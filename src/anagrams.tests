@@ -1,5 +1,5 @@
 import ./choreography
-import ./samples { Keys, phrase, typed }
+import ./samples { Keys, phrase, puzzle, typed }
 import ./scene { Errand, Scene }
 import ./stage
 
@@ -30,6 +30,12 @@ test "from three phrases on, the last is compared with the first" {
 test "characters are listed in Unicode order, and an empty list is left out" {
   expect report_on(["…zéZ!", ""]).text == "1 to 2: not an anagram\n  spare: ! Z z é …\n"
   expect report_on(["a", "aaa"]).text == "1 to 2: not an anagram\n  missing: a a\n"
+}
+
+test "a puzzler counts letters and digits, and lists capitals" {
+  expect compare(puzzle("Cafe\u{301} 22 ǰ"), puzzle("FACE,\n2"))
+    == Comparison { count: 7, spare: ['2', 'É', 'ǰ'], missing: ['E'] }
+  expect check([puzzle("?!"), puzzle("…")]).text == "1 to 2: anagram (0)\n"
 }
 
 fn chars_seen(played: Scene, errand: Errand) -> List<Char> {

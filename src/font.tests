@@ -1,14 +1,4 @@
-// Every character in Unicode that can reach the font, and that the font accepts. A phrase is
-// composed first, so that the angstrom sign, for one, comes as Å.
-fn alphabet() -> List<Char> {
-  var chars = List<Char>()
-  for code in 0..=0x10ffff {
-    char = Char.of(u32(code)) else continue
-    if glyph(char) is not none and unicode.nfc("{char}") == "{char}" { chars.push(char) }
-  }
-
-  chars
-}
+import ./samples { alphabet }
 
 // Each string has all the letters with one accent.
 const accented_letters: List<Text> = [

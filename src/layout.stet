@@ -2,19 +2,22 @@
 part proofs/layout
 
 import unicode
+import ./counting { Counting }
 import ./font { Shape }
 import ./geometry { Rect }
 
 const letter_gap = 7
 const space_width = 34
 
-// `x` is where the glyph's origin goes, and `box` is measured from that origin.
-pub data Letter { char: Char, line: Int, x: Int, box: Rect }
+// `x` is where the glyph's origin goes, and `box` is measured from that origin. Letters can pair
+// if they have the same `form`.
+pub data Letter { char: Char, form: Char, is_counted: Bool, line: Int, x: Int, box: Rect }
 
 pub fn Letter.shape(self) -> Shape { Shape { char: @char, box: @box } }
 
 pub type Phrase {
   pub readonly text: Text,
+  pub readonly counting: Counting,
   pub readonly line_count: Int,
   pub readonly letters: List<Letter>,
 }
@@ -24,6 +27,11 @@ pub type Phrase {
 
   // Each letter takes up the box that its ink is in.
   claim every letter in @letters { font.glyph(letter.char)?.box == letter.box }
+  claim every letter in @letters { letter.follows(@counting) }
+
+pub spec fn Letter.follows(self, counting: Counting) -> Bool {
+  @form == counting.form(@char) and @is_counted == counting.counts(@char)
+}
 
 pub data NoGlyph { char: Char }
 
@@ -53,7 +61,9 @@ pub fn suitable_width(texts: [Text]) -> Int {
 }
 
 // `width` is in characters. A word that's longer than that gets a line to itself.
-pub fn typeset(text: Str, width: Int) -> Phrase {
+pub fn typeset(text: Str, width: Int, counting: Counting = :exact) -> Phrase {
+  claim if succeeds { result.counting == counting }
+
   // No letter is lost, added, changed or put out of order.
   claim if succeeds {
     spelling(result.letters) == letters_of(unicode.nfc(text).char_list())
@@ -85,12 +95,13 @@ pub fn typeset(text: Str, width: Int) -> Phrase {
       0 <= letter.line < number
         and letter.box.has_area()
         and font.glyph(letter.char)?.box == letter.box
+        and letter.follows(counting)
     }
 
-    letters.append(set_line(line, number))
+    letters.append(set_line(line, number, counting))
   }
 
-  Phrase { text, line_count: lines.size, letters }
+  Phrase { text, counting, line_count: lines.size, letters }
 }
 
 pub fn Phrase.line(self, number: Int) -> List<Letter> {
@@ -156,14 +167,17 @@ fn wrap(words: [Word], width: Int) -> List<List<Char>> {
   lines
 }
 
-fn set_line(chars: [Char], line: Int) -> List<Letter> {
+fn set_line(chars: [Char], line: Int, counting: Counting) -> List<Letter> {
   claim if succeeds {
     spelling(result) == without_spaces(chars) and in_reading_order(result)
   }
 
   claim if succeeds {
     every letter in result {
-      letter.line == line and letter.box.has_area() and font.glyph(letter.char)?.box == letter.box
+      letter.line == line
+        and letter.box.has_area()
+        and font.glyph(letter.char)?.box == letter.box
+        and letter.follows(counting)
     }
   }
 
@@ -179,6 +193,7 @@ fn set_line(chars: [Char], line: Int) -> List<Letter> {
         and letter.x + letter.box.right < left
         and letter.box.has_area()
         and font.glyph(letter.char)?.box == letter.box
+        and letter.follows(counting)
     }
 
     if char == ' ' {
@@ -187,7 +202,8 @@ fn set_line(chars: [Char], line: Int) -> List<Letter> {
     }
 
     box = font.glyph(char)?.box else fail NoGlyph { char }
-    letters.push(Letter { char, line, x: left - box.left, box })
+    (form, is_counted) = (counting.form(char), counting.counts(char))
+    letters.push(Letter { char, form, is_counted, line, x: left - box.left, box })
     left += box.width() + letter_gap
   }
 

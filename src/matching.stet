@@ -8,12 +8,12 @@ const line_distance = 400
 
 pub data Matching { pairs: List<Pair>, spare: List<Letter>, missing: List<Letter> }
 
-spec fn count_char(letters: [Letter], char: Char) -> Int {
-  letters.count(letter => letter.char == char)
+spec fn count_form(letters: [Letter], form: Char) -> Int {
+  letters.count(letter => letter.form == form)
 }
 
 pub spec fn is_anagram(before: [Letter], after: [Letter]) -> Bool {
-  every char: Char { count_char(before, char) == count_char(after, char) }
+  every form: Char { count_form(before, form) == count_form(after, form) }
 }
 
 // Each letter of either phrase has exactly one part to play.
@@ -25,17 +25,17 @@ pub spec fn Matching.accounts_for(self, before: [Letter], after: [Letter]) -> Bo
   }
 }
 
-// No letter turns into a different one, and none leaves while an identical one arrives.
-pub spec fn Matching.joins_identical_letters(self) -> Bool {
-  (every pair in @pairs { pair.from.char == pair.to.char }) and every gone in @spare {
-    every new in @missing { gone.char != new.char }
+// No letter turns into a different one, and none leaves while its like arrives.
+pub spec fn Matching.joins_like_letters(self) -> Bool {
+  (every pair in @pairs { pair.from.form == pair.to.form }) and every gone in @spare {
+    every new in @missing { gone.form != new.form }
   }
 }
 
 // The kept pairs stay on the baseline. The other letters get the shortest trips that are left.
 pub fn match_letters(before: Phrase, after: Phrase, kept: Kept) -> Matching {
   proved require is_common_sequence(kept.pairs, before.letters, after.letters)
-  claim result.accounts_for(before.letters, after.letters) and result.joins_identical_letters()
+  claim result.accounts_for(before.letters, after.letters) and result.joins_like_letters()
   claim if is_anagram(before.letters, after.letters) {
     result.spare.is_empty() and result.missing.is_empty()
   }
@@ -51,9 +51,9 @@ pub fn match_letters(before: Phrase, after: Phrase, kept: Kept) -> Matching {
           == after.letters.count_of(letter)
     }
 
-    invariant every char: Char {
-      count_char(sources, char) - count_char(targets, char)
-        == count_char(before.letters, char) - count_char(after.letters, char)
+    invariant every form: Char {
+      count_form(sources, form) - count_form(targets, form)
+        == count_form(before.letters, form) - count_form(after.letters, form)
     }
 
     // No letter is kept twice, so neither of these panics.
@@ -80,17 +80,17 @@ pub fn match_letters(before: Phrase, after: Phrase, kept: Kept) -> Matching {
 
 // Pairs the first A with the first A, the second with the second, and so on.
 fn pair_in_order(before: [Letter], after: [Letter]) -> Matching {
-  claim result.accounts_for(before, after) and result.joins_identical_letters()
+  claim result.accounts_for(before, after) and result.joins_like_letters()
   claim if is_anagram(before, after) { result.spare.is_empty() and result.missing.is_empty() }
 
   var pairs = List<Pair>(), spare = List<Letter>(), missing = copy after
   for done, from in before {
-    invariant every char: Char {
-      count_char(spare, char) - count_char(missing, char)
-        == count_char(before[..done], char) - count_char(after, char)
+    invariant every form: Char {
+      count_form(spare, form) - count_form(missing, form)
+        == count_form(before[..done], form) - count_form(after, form)
     }
 
-    if missing.find_where(to => to.char == from.char) is some(at) {
+    if missing.find_where(to => to.form == from.form) is some(at) {
       pairs.push(Pair { from, to: missing.remove(at) })
     } else {
       spare.push(from)
@@ -99,28 +99,28 @@ fn pair_in_order(before: [Letter], after: [Letter]) -> Matching {
 
   // A letter that's left over on one side isn't on the other, so the phrases' counts of it differ.
   prove every gone in spare {
-    count_char(spare, gone.char) > count_char(missing, gone.char)
+    count_form(spare, gone.form) > count_form(missing, gone.form)
   }
 
-  prove every new in missing { count_char(missing, new.char) > count_char(spare, new.char) }
+  prove every new in missing { count_form(missing, new.form) > count_form(spare, new.form) }
   Matching { pairs, spare, missing }
 }
 
-// Pairs the letters that weren't kept, one character at a time.
+// Pairs the letters that weren't kept, one form at a time.
 fn shortest_trips(sources: [Letter], targets: [Letter], line_shift: Int) -> List<Pair> {
-  Set.of(sources.map(letter => letter.char))
+  Set.of(sources.map(letter => letter.form))
     .keys()
     .flat_map(
-      char => assign(
-        sources.filter(letter => letter.char == char),
-        targets.filter(letter => letter.char == char),
+      form => assign(
+        sources.filter(letter => letter.form == form),
+        targets.filter(letter => letter.form == form),
         line_shift,
       )
     )
 }
 
 // Minimizes the sum of the squared distances, which prefers two middling trips to a short one and
-// a long one, so identical letters don't pass each other.
+// a long one, so like letters don't pass each other.
 fn assign(sources: [Letter], targets: [Letter], line_shift: Int) -> List<Pair> {
   squares = sources.flat_map(from => targets.map(to => {
     (to.x - from.x).pow(2) + ((to.line - line_shift - from.line) * line_distance).pow(2)

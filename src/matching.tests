@@ -1,5 +1,7 @@
 import random
-import ./samples { Key, phrase, typed }
+import unicode
+import ./counting { Counting }
+import ./samples { Key, PuzzleKeys, phrase, puzzle, puzzle_text, typed }
 import ./stage { Stage }
 
 fn matched(before: Phrase, after: Phrase) -> Matching {
@@ -7,8 +9,8 @@ fn matched(before: Phrase, after: Phrase) -> Matching {
 }
 
 // For each letter of the first phrase, returns its position in the second, or -1 if it leaves.
-fn destinations(first: Str, second: Str) -> List<Int> {
-  (before, after) = (phrase(first), phrase(second))
+fn destinations(first: Str, second: Str, counting: Counting = :exact) -> List<Int> {
+  (before, after) = (layout.typeset(first, 20, counting), layout.typeset(second, 20, counting))
   pairs = matched(before, after).pairs
   before.letters.map(letter => {
     pair = pairs.first_where(each_pair => each_pair.from == letter) else return -1
@@ -18,6 +20,12 @@ fn destinations(first: Str, second: Str) -> List<Int> {
 
 expect destinations("LEMON", "MELON") == [2, 1, 0, 3, 4]
 expect destinations("Listen", "Silent") == [-1, 1, -1, 5, 3, 4]
+
+expect destinations("Listen", "Silent", :puzzle) == [2, 1, 0, 5, 3, 4]
+expect destinations("Éé'", "eé’", :puzzle) == [-1, 1, -1]
+
+// A puzzler's A takes the nearer a, and not the farther A.
+expect destinations("Aaxyz", "xyzaA", :puzzle) == [3, 4, 0, 1, 2]
 
 // Identical letters don't pass each other, and the one that has farthest to go drops out.
 expect destinations("AAxyz", "xyzAA") == [3, 4, 0, 1, 2]
@@ -85,4 +93,25 @@ test "the letters that aren't kept take the shortest trips between their places 
         after.letters.filter(letter => kept.pairs.all(pair => pair.to != letter)),
       )
   }
+}
+
+// The letters stand where they did, but each is a capital.
+fn as_capitals(letters: [Letter]) -> List<Letter> {
+  letters.map(letter => Letter { ..letter, char: unicode.upper_char(letter.char) })
+}
+
+test "a puzzler's letters take the shortest trips, whatever their case" (
+  a: PuzzleKeys,
+  b: PuzzleKeys,
+) {
+  (before, after) = (puzzle(puzzle_text(a.first_items(12))), puzzle(puzzle_text(b.first_items(12))))
+  kept = subsequence.keep(before, after)
+  rows = Stage(before, after, kept.line_shift, line_distance, false)
+  hops = matched(before, after).pairs.filter(pair => not kept.pairs.has(pair))
+  expect (hops.size, -hops.sum(pair => squared_trip(rows, pair.from, pair.to)))
+    == best_by_trying_all(
+      rows,
+      as_capitals(before.letters.filter(letter => kept.pairs.all(pair => pair.from != letter))),
+      as_capitals(after.letters.filter(letter => kept.pairs.all(pair => pair.to != letter))),
+    )
 }

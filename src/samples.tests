@@ -1,5 +1,7 @@
 // Generated phrases for the tests. There are few characters, so that they often repeat, and their
 // boxes are as different as the font allows.
+import unicode
+import ./font
 import ./layout { Phrase }
 
 pub table Key | text: Str {
@@ -19,3 +21,38 @@ pub type Keys = List<Key> where it.size <= 48
 pub fn typed(keys: [Key]) -> Text { keys.map(key => key.text).join("") }
 
 pub fn phrase(text: Str) -> Phrase { layout.typeset(text, 20) }
+
+pub fn puzzle(text: Str) -> Phrase { layout.typeset(text, 20, :puzzle) }
+
+// Letters in both cases. A capital may be wider, narrower, taller or off to one side.
+pub table PuzzleKey | text: Str {
+  small_i           | "i"
+  capital_i         | "I"
+  small_m           | "m"
+  capital_m         | "M"
+  small_g           | "g"
+  capital_g         | "G"
+  small_accented    | "ĩ"
+  capital_accented  | "Ĩ"
+  digit             | "7"
+  low               | ","
+  high              | "'"
+  space             | " "
+  new_line          | "\n"
+}
+
+pub type PuzzleKeys = List<PuzzleKey> where it.size <= 48
+
+pub fn puzzle_text(keys: [PuzzleKey]) -> Text { keys.map(key => key.text).join("") }
+
+// Every character in Unicode that can reach the font, and that the font accepts. A phrase is
+// composed first, so that the angstrom sign, for one, comes as Å.
+pub fn alphabet() -> List<Char> {
+  var chars = List<Char>()
+  for code in 0..=0x10ffff {
+    char = Char.of(u32(code)) else continue
+    if font.glyph(char) is not none and unicode.nfc("{char}") == "{char}" { chars.push(char) }
+  }
+
+  chars
+}

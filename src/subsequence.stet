@@ -9,10 +9,10 @@ pub data Pair { from: Letter, to: Letter }
 // Line n of the first phrase shares its baseline with line n + line_shift of the second.
 pub data Kept { line_shift: Int, pairs: List<Pair> }
 
-// The pairs join identical letters, which come in the same order on both sides.
+// The pairs join letters of the same form, which come in the same order on both sides.
 pub spec fn is_common_sequence(pairs: [Pair], before: [Letter], after: [Letter]) -> Bool {
   (every pair in pairs {
-    before.has(pair.from) and after.has(pair.to) and pair.from.char == pair.to.char
+    before.has(pair.from) and after.has(pair.to) and pair.from.form == pair.to.form
   }) and keep_their_order(pairs)
 }
 
@@ -132,7 +132,7 @@ fn scores(before: [Letter], after: [Letter]) -> List<List<Score>> {
       }
 
       best[i][j] = better(best[i + 1][j], best[i][j + 1])
-      if from.char == to.char {
+      if from.form == to.form {
         (count, closeness) = best[i + 1][j + 1]
         best[i][j] = better(best[i][j], (count + 1, closeness - (to.x - from.x).abs()))
       }

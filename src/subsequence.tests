@@ -1,4 +1,4 @@
-import ./samples { Key, phrase, typed }
+import ./samples { Key, phrase, puzzle, typed }
 
 fn kept_text(before: Str, after: Str) -> Text {
   keep(phrase(before), phrase(after)).pairs.map(pair => "{pair.from.char}").join("")
@@ -31,6 +31,14 @@ test "no common sequence is longer than the one that's kept" (first: [Key; 9], s
   a = typed(first).replace(" ", "").replace("\n", "")
   b = typed(second).replace(" ", "").replace("\n", "")
   expect kept_text(a, b).size == longest_by_trying_all(a, b)
+}
+
+test "a puzzler's sequence is the longest, whatever its case" (first: [u8; 9], second: [u8; 9]) {
+  letters: List<Text> = ["a", "A", "i", "I", "m", "M", ","]
+  a = first.map(choice => letters[choice % 7]).join("")
+  b = second.map(choice => letters[choice % 7]).join("")
+  expect keep(puzzle(a), puzzle(b)).pairs.size
+    == longest_by_trying_all(a.lower_ascii(), b.lower_ascii())
 }
 
 test "kept letters are identical, and stay in order on one baseline" (a: List<Key>, b: List<Key>) {

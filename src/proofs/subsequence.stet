@@ -7,7 +7,7 @@ spec fn longest(before: [Letter], after: [Letter], i: Int, j: Int) -> Int {
 
   if not (0 <= i < before.size and 0 <= j < after.size) { return 0 }
   skipping = max(longest(before, after, i + 1, j), longest(before, after, i, j + 1))
-  if before[i].char != after[j].char { return skipping }
+  if before[i].form != after[j].form { return skipping }
   max(skipping, 1 + longest(before, after, i + 1, j + 1))
 }
 
@@ -36,7 +36,7 @@ spec fn is_settled(best: [List<Score>], before: [Letter], after: [Letter], i: In
       or j == after.size
       or best[i][j] == best[i + 1][j]
       or best[i][j] == best[i][j + 1]
-      or (before[i].char == after[j].char
+      or (before[i].form == after[j].form
         and best[i][j].0 == 1 + longest(before, after, i + 1, j + 1)))
 }
 
