@@ -4,7 +4,9 @@
 // above it. That clears the baselines, so the kept letters can slide. Then each hopper in turn gets
 // a route, and last the missing letters arrive. Every move starts as soon as it can without meeting
 // a letter that was planned before it. At worst that's when all of those have stopped.
-part hopping, proofs/choreography
+//
+// A letter that needs its other case takes it at one tick of its slide or its flight.
+part hopping, sliding, proofs/choreography
 
 import ./font { Shape }
 import ./geometry { Point }
@@ -26,8 +28,8 @@ const tinting_ticks = 4
 // What becomes of one letter. It has no `from` if it arrives, and no `to` if it leaves.
 data Role { from: Letter?, to: Letter? }
 
-// One letter's share of the change.
-data Part { who: Traveler, char: Char, role: Role, track: Track }
+// One letter's share of the change. Its first and last shapes differ if it changes case.
+data Part { who: Traveler, first: Shape, last: Shape, role: Role, track: Track }
 
 type Plan { stage: Stage, traffic: Traffic, parts: List<Part> }
   claim every id, part in @parts { part.who.id == id and part.suits_its_role() }
@@ -42,6 +44,7 @@ spec fn Role.is_in(self, matched: Matching) -> Bool {
 }
 
 // The actor starts and ends at rest as the role's letters. If it has both, it never fades.
+// It has no shape but theirs.
 spec fn plays(actor: Actor, role: Role, before: Phrase, after: Phrase, lane: Int) -> Bool {
   actor.poses.size > 0
     and (if role.from is some(from) {
@@ -55,7 +58,9 @@ spec fn plays(actor: Actor, role: Role, before: Phrase, after: Phrase, lane: Int
       actor.leaves()
     })
     and (role.from is none or role.to is none or actor.is_solid())
-    and every pose in actor.poses { pose.shape == actor.poses[0].shape }
+    and (role.from else role.to) is some(first)
+    and (role.to else role.from) is some(last)
+    and actor.turns(first.shape(), last.shape())
 }
 
 // Every role is played, and no actor does anything else.
@@ -79,6 +84,7 @@ spec fn keeps_to(
 }
 
 pub fn change(before: Phrase, after: Phrase, lane: Int) -> Scene {
+  require before.counting == after.counting
   claim keeps_to(
     result,
     matching.match_letters(before, after, subsequence.keep(before, after)),
@@ -94,8 +100,16 @@ pub fn change(before: Phrase, after: Phrase, lane: Int) -> Scene {
   claim every gone in result.actors {
     every new in result.actors {
       if gone.leaves() and new.arrives() {
-        gone.poses[0].shape.char != new.poses[new.poses.size - 1].shape.char
+        before.counting.form(gone.poses[0].shape.char)
+          != before.counting.form(new.poses[0].shape.char)
       }
+    }
+  }
+
+  // No letter turns into a different one.
+  claim every actor in result.actors {
+    every pose in actor.poses {
+      before.counting.form(pose.shape.char) == before.counting.form(actor.poses[0].shape.char)
     }
   }
 
@@ -194,9 +208,7 @@ fn Plan.slide(edit self, slides: [Pair]) {
     @roles().has(role) == ((old self).roles().has(role) or role.joins(slides))
   }
 
-  // The kept letters stay in order, so the way clears for each if those in front of it go first.
-  ordered =
-    slides.sorted_by(pair => if pair.to.x > pair.from.x { -pair.from.x } else { pair.from.x })
+  ordered = slides.sorted_by(pair => sliding_order(pair))
   var ids = List<Int>()
   for turn, pair in ordered {
     invariant every role: Role {
@@ -207,8 +219,7 @@ fn Plan.slide(edit self, slides: [Pair]) {
   }
 
   for id in ids {
-    points = motion.through([@parts[id].track.at(0), @target(id)], 0)
-    @retrack(id, @soonest(id, points, Window {}) else panic("a baseline never clears"))
+    @retrack(id, @soonest_slide(id) else panic("a baseline never clears"))
   }
 }
 
@@ -238,15 +249,16 @@ fn Plan.bring_in(edit self, missing: [Letter]) {
 fn Plan.add(edit self, role: Role, track: Track) -> Int {
   claim @stage == old @stage and @roles() == (old self).roles() + [role]
 
-  (letter, presence): (Letter, Presence) = match (role.from, role.to) {
-    (some(from), some(_)) => (from, :staying)
-    (some(from), none) => (from, :leaving)
-    (none, to) => (to else panic("a role has no letter"), :arriving)
+  (first, last, presence): (Letter, Letter, Presence) = match (role.from, role.to) {
+    (some(from), some(to)) => (from, to, :staying)
+    (some(from), none) => (from, from, :leaving)
+    (none, some(to)) => (to, to, :arriving)
+    (none, none) => panic("a role has no letter")
   }
 
-  who = Traveler { id: @parts.size, first_box: letter.box, last_box: letter.box, presence }
+  who = Traveler { id: @parts.size, first_box: first.box, last_box: last.box, presence }
   @traffic.book(who, track)
-  @parts.push(Part { who, char: letter.char, role, track })
+  @parts.push(Part { who, first: first.shape(), last: last.shape(), role, track })
   who.id
 }
 
@@ -257,6 +269,7 @@ fn Plan.retrack(edit self, id: Int, track: Track) {
   @parts[id].track = track
 }
 
+// A letter that changes case does so halfway.
 fn Plan.soonest(self, id: Int, points: [Point], window: Window) -> Track? {
   turn = points.size / 2
   Track { start: try @traffic.first_free_start(@parts[id].who, points, turn, window), points, turn }
@@ -270,7 +283,6 @@ fn Plan.last_tick(self) -> Int { @parts.map(part => part.track.end()).max() else
 
 // Writes out every pose, with the lines moving apart before the tracks and closing up after them.
 fn Plan.perform(self, before: Phrase, after: Phrase) -> Scene {
-  proved require every part in @parts { part.role.joins_twins() }
   claim result.actors.size == @parts.size
   claim every id, part in @parts {
     plays(result.actors[id], part.role, before, after, @stage.lane)
@@ -295,9 +307,9 @@ fn Plan.perform(self, before: Phrase, after: Phrase) -> Scene {
   (opening, closing) = (in_unison(openings), in_unison(closings))
   actors = @parts.map(part => {
     id = part.who.id
-    poses = opening[id].map(at => part.pose(0, at))
-      + List.filled_by(last_tick - 1, step => part.pose(step + 1, part.track.at(step + 1)))
-      + closing[id].map(at => part.pose(last_tick, at))
+    poses = opening[id].map(at => part.pose(0, at, part.first))
+      + List.filled_by(last_tick - 1, step => part.pose_on_track(step + 1))
+      + closing[id].map(at => part.pose(last_tick, at, part.last))
     Actor { poses }
   })
 
@@ -320,8 +332,12 @@ fn in_unison(moves: [(Point, Point)]) -> List<List<Point>> {
   })
 }
 
-fn Part.pose(self, tick: Int, at: Point) -> Pose {
-  claim result.at == at and result.shape == Shape { char: @char, box: @who.first_box }
+fn Part.pose_on_track(self, tick: Int) -> Pose {
+  @pose(tick, @track.at(tick), if @track.has_turned(tick) { @last } else { @first })
+}
+
+fn Part.pose(self, tick: Int, at: Point, shape: Shape) -> Pose {
+  claim result.at == at and result.shape == shape
   claim if @who.presence is :staying { result.opacity == 100 }
   claim if tick <= @track.start {
     if @who.presence is :arriving {
@@ -348,7 +364,7 @@ fn Part.pose(self, tick: Int, at: Point) -> Pose {
     :arriving => 100 - 100 * (ticks - done).pow(2) / ticks.pow(2)
   }
 
-  Pose { shape: Shape { char: @char, box: @who.first_box }, at, opacity, tint: @tint(done) }
+  Pose { shape, at, opacity, tint: @tint(done) }
 }
 
 // `done` is the number of ticks since the track started.

@@ -1,5 +1,7 @@
 import random
-import ./samples { Keys, phrase, typed }
+import unicode
+import ./counting { Counting }
+import ./samples { Keys, PuzzleKeys, phrase, puzzle, puzzle_text, typed }
 
 // What can be seen at a tick, in reading order.
 fn showing(played: Scene, tick: Int) -> List<(Int, Int, Char, Int)> {
@@ -23,8 +25,9 @@ fn at_rest(resting: Phrase, lane: Int) -> List<(Int, Int, Char, Int)> {
 }
 
 // A Scene has no overlaps, so what's left to test is that there is one, and how it starts and ends.
-fn play(first: Str, second: Str, width: Int = 20) -> Scene {
-  (before, after) = (layout.typeset(first, width), layout.typeset(second, width))
+fn play(first: Str, second: Str, width: Int = 20, counting: Counting = :exact) -> Scene {
+  (before, after) =
+    (layout.typeset(first, width, counting), layout.typeset(second, width, counting))
   lane = stage.lane_height([before, after])
   played = change(before, after, lane)
   expect showing(played, 0) == at_rest(before, lane)
@@ -76,7 +79,17 @@ test "awkward changes" {
 }
 
 test "the route of last resort works for every letter" (a: Keys, b: Keys) {
-  (before, after) = (phrase(typed(a + b)), phrase(typed(b.reversed() + a)))
+  send_all_by_the_margin(phrase(typed(a + b)), phrase(typed(b.reversed() + a)))
+}
+
+test "the route of last resort has room for a change of case" (a: PuzzleKeys, b: PuzzleKeys) {
+  send_all_by_the_margin(
+    puzzle(puzzle_text(a + b)),
+    puzzle(other_case(puzzle_text(b.reversed() + a))),
+  )
+}
+
+fn send_all_by_the_margin(before: Phrase, after: Phrase) {
   lane = stage.lane_height([before, after])
   kept = subsequence.keep(before, after)
   matched = matching.match_letters(before, after, kept)
@@ -222,5 +235,83 @@ test "a hopper is only tinted as going over a line, or under it, if it does" (se
     sides = actor.sides_passed()
     errands = actor.poses.filter_map(pose => pose.tint?.errand)
     expect errands.all(errand => errand == errands[0] and (sides.is_empty() or sides.has(errand)))
+  }
+}
+
+fn other_case(text: Str) -> Text {
+  text.char_list()
+    .map(
+      char => "{if unicode.is_upper(char) { unicode.lower_char(char) } else { unicode.upper_char(char) }}"
+    )
+    .join("")
+}
+
+// Each character that the actor shows, in turn.
+fn Actor.spellings(self) -> Text {
+  var chars = @poses.map(pose => "{pose.shape.char}")
+  chars.dedup()
+  chars.join("")
+}
+
+test "for a puzzler, the L of Listen becomes l, and the s becomes S" {
+  actors = play("Listen", "Silent", 20, :puzzle).actors
+  expect actors.map(actor => actor.spellings()).sorted() == ["Ll", "e", "i", "n", "sS", "t"]
+  expect actors.all(actor => actor.poses.all(pose => pose.opacity == 100))
+}
+
+test "a letter changes case once at most, and stays solid" (a: PuzzleKeys, b: PuzzleKeys) {
+  for actor in play(puzzle_text(a), puzzle_text(b), 20, :puzzle).actors {
+    char = "{actor.char()}"
+    if actor.spellings() == char { continue }
+    expect actor.spellings() == char + other_case(char)
+    expect actor.poses.all(pose => pose.opacity == 100)
+  }
+}
+
+test "if only the case changes, every letter slides" (keys: PuzzleKeys) {
+  text = puzzle_text(keys).replace("\n", "")
+  expect play(text, other_case(text), 60, :puzzle).actors.all(actor => actor.keeps_baseline())
+}
+
+test "a letter that doesn't move changes case during the change, and not at either end" {
+  [actor] = play("O", "o", 20, :puzzle).actors else panic("there should be one")
+  expect actor.spellings() == "Oo"
+  [still] = play("M", "m", 20, :puzzle).actors else panic("there should be one")
+  expect still.poses.map(pose => (pose.at.x, pose.shape.char))
+    == [(-30, 'M'), (-30, 'm'), (-30, 'm')]
+}
+
+// The accent of an î is wider than its stem, so neither its box nor its capital's holds the other.
+test "every letter can change case within the gap beside it, however far it slides" {
+  for char in samples.alphabet() {
+    first = puzzle("{char}").letters[0]
+    last = puzzle(other_case("{char}")).letters[0]
+    who = Traveler { id: 0, first_box: first.box, last_box: last.box, presence: :staying }
+    for x in -150..=150 {
+      (source, target) = (Point { x: 0, y: 0 }, Point { x, y: 0 })
+      points = [source] + motion.through([source, target], 0) + [target]
+      expect overhang(who, points, roomiest_turn(who, points)) <= layout.letter_gap
+    }
+  }
+}
+
+// Lines that are tightly packed, and nearly the same, leave the sliders least room.
+test "a plan is found when neighbors grow and shrink" (seed: u64) {
+  chars = "îĩīïíĵľiljfrtgwaomÇ,'".char_list()
+  var rng = random.new(seed)
+  for _ in 0..20 {
+    var first = "", second = ""
+    for _ in 0..rng.below(12) {
+      char = "{chars[rng.below(chars.size)]}"
+      if rng.below(12) > 0 {
+        first.add(if rng.below(2) == 0 { char } else { other_case(char) })
+      }
+
+      if rng.below(12) > 0 {
+        second.add(if rng.below(2) == 0 { char } else { other_case(char) })
+      }
+    }
+
+    _ = play(first, second, 20, :puzzle)
   }
 }

@@ -92,6 +92,7 @@ spec fn Passage.is_shown_by(self, lives: [Life]) -> Bool {
 // Each phrase rests for `hold`, and then changes into the next. The last changes into the first.
 pub fn shoot(phrases: [Phrase], hold: Duration) -> Film {
   require phrases.size > 0, hold > 0s
+  require every phrase in phrases { phrase.counting == phrases[0].counting }
   claim result.cues.size == phrases.size + 1
     and result.cues[0] == 0
     and result.cues[phrases.size] == result.times.size - 1

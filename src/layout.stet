@@ -4,9 +4,9 @@ part proofs/layout
 import unicode
 import ./counting { Counting }
 import ./font { Shape }
-import ./geometry { Rect }
+import ./geometry { Point, Rect }
 
-const letter_gap = 7
+pub const letter_gap = 7
 const space_width = 34
 
 // `x` is where the glyph's origin goes, and `box` is measured from that origin. Letters can pair
@@ -14,6 +14,9 @@ const space_width = 34
 pub data Letter { char: Char, form: Char, is_counted: Bool, line: Int, x: Int, box: Rect }
 
 pub fn Letter.shape(self) -> Shape { Shape { char: @char, box: @box } }
+
+// Its box, measured from the middle of its line's baseline.
+pub fn Letter.place(self) -> Rect { @box.placed(Point { x: @x, y: 0 }) }
 
 pub type Phrase {
   pub readonly text: Text,

@@ -4,6 +4,7 @@ import io
 import system
 import unicode
 import ./anagrams
+import ./counting { Counting }
 import ./film
 import ./layout
 import ./svg
@@ -19,6 +20,7 @@ data Options {
   width: Width?,    // wrap lines at this many characters (default: 20, or more for long phrases)
   hold: Hold = 2s,  // how long each phrase rests
   capitals: Bool,   // draw every letter as a capital, so that Listen is an anagram of Silent
+  puzzle: Bool,     // ignore case and punctuation, as puzzlers do, but keep the spelling
   check: Bool,      // instead of the picture, report which are anagrams, and what's over or short
 }
   where not check or phrases.size >= 2, "--check needs two phrases, or more",
@@ -49,13 +51,14 @@ fn main() -> u8 {
 
   // A report doesn't depend on where the lines break, and wide ones are slow to even out.
   width = if options.check { 1 } else { options.width else layout.suitable_width(texts) }
+  counting: Counting = if options.puzzle { :puzzle } else { :exact }
   var phrases = List<layout.Phrase>()
   for text in texts {
     if system.raw_name_bytes(text).utf8() is none {
       return report(2, "phrase {phrases.size + 1} isn't UTF-8")
     }
 
-    phrases.push(layout.typeset(text, width) catch e {
+    phrases.push(layout.typeset(text, width, counting) catch e {
       return report(2, "phrase {phrases.size + 1}: the font has no {describe(e.char)}")
     })
   }

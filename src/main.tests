@@ -100,12 +100,48 @@ test "--check prints a report, and exits with 3 unless all are anagrams" with sc
   })
 }
 
+test "--check --puzzle ignores case and marks, but not accents or digits" with scenarios {
+  with_tool(() => {
+    expect run_command(`--check --puzzle "A decimal point" "I'm a dot in place!"`)
+      == CommandResult { stdout: "1 to 2: anagram (13)\n" }
+    expect run_command("--check --puzzle Listen Silent 'Tinsels, 7s'") == CommandResult {
+      exit_code: 3,
+      stdout: """
+        1 to 2: anagram (6)
+        2 to 3: not an anagram
+          missing: 7 S S
+        3 to 1: not an anagram
+          spare: 7 S S
+
+        """,
+    }
+
+    expect run_command("--check --puzzle 'Cafe\u{301} 22 ǰ' 'FACE,\n2'") == CommandResult {
+      exit_code: 3,
+      stdout: "1 to 2: not an anagram\n  spare: 2 É ǰ\n  missing: E\n",
+    }
+  })
+}
+
+test "--puzzle works with the other options" with scenarios {
+  with_tool(() => {
+    phrases = ["Clint Eastwood", "Old West action"].map(text => layout.typeset(text, 9, :puzzle))
+    expect run_command("--puzzle 'Clint Eastwood' 'Old West action' -w 9 --hold 1s").stdout
+      == svg.render(film.shoot(phrases, 1s))
+    expect run_command("--puzzle --capitals Listen Silent!")
+      == run_command("--puzzle LISTEN SILENT!")
+    expect run_command("--puzzle Listen Silent! -o listen.svg") == CommandResult {}
+    expect read_file("listen.svg") == run_command("--puzzle Listen Silent!").stdout
+  })
+}
+
 test "--check refuses a lone phrase, -o, and whatever the picture would" with scenarios {
   with_tool(() => {
     (arguments, reason) = each(
       ("LEMON", "two"),
       ("LEMON MELON -o report.txt", "-o"),
       ("a a Søren", "phrase 3: the font has no ø (U+00F8)"),
+      ("--puzzle Søren Norse", "U+00F8"),
       ("--capitals ǰ ǰ", "U+030C"),
       ("a a --width 0", "at least 1"),
       ("a a --hold 0s", "100ms"),

@@ -21,6 +21,17 @@ pub spec fn Actor.is_solid(self) -> Bool {
   every pose in @poses { pose.opacity == 100 }
 }
 
+// It has one shape, and from some tick on it has the other.
+pub spec fn Actor.turns(self, first: Shape, last: Shape) -> Bool {
+  @poses.first()?.shape == first
+    and @poses.last()?.shape == last
+    and every tick in 1..@poses.size {
+      @poses[tick].shape == @poses[tick - 1].shape
+        or (@poses[tick - 1].shape == first and @poses[tick].shape == last)
+    }
+    and every pose in @poses { pose.shape == first or pose.shape == last }
+}
+
 pub spec fn Actor.arrives(self) -> Bool { @poses.first()?.opacity == 0 }
 
 pub spec fn Actor.leaves(self) -> Bool { @poses.last()?.opacity == 0 }

@@ -1,13 +1,17 @@
 // These tests play the SVG's text back as a viewer would, and look at what's on the screen.
+import ./counting { Counting }
 import ./geometry { Point }
 import ./layout
-import ./samples { typed }
+import ./samples { PuzzleKeys, puzzle_text, typed }
 
 // One attribute's values, each of which is a list of numbers, and the times that they're reached.
 data Channel { times: List<F64>, values: List<List<F64>> }
 
-// `ink` is the left, top, right and bottom of the strokes, with the pen's width.
-data Sprite { char: Char, ink: [F64; 4], place: Channel, opacity: Channel }
+// A shape, and the time from which it's shown. `ink` is the left, top, right and bottom of the
+// strokes, with the pen's width.
+data Look { since: F64, char: Char, ink: [F64; 4] }
+
+data Sprite { looks: List<Look>, place: Channel, opacity: Channel }
 
 data Viewer { view: List<F64>, seconds: F64, sprites: List<Sprite> }
 
@@ -48,6 +52,37 @@ fn Channel.at(self, time: F64) -> List<F64> {
   List.filled_by(from.size, i => from[i] + (to[i] - from[i]) * part)
 }
 
+// Each of the element's paths, and the time at which it replaces the one before.
+fn read_paths(element: Str) -> List<(F64, Text)> {
+  still = attribute(element, "d")
+  animation = between(element, `attributeName="d"`, "/>") else return [(0.0, still)]
+  times = numbers(attribute(animation, "keyTimes"))
+  paths = attribute(animation, "values").split(';').map(path => "{path}")
+  expect attribute(animation, "calcMode") == "discrete"
+  expect attribute(animation, "repeatCount") == "indefinite"
+  expect times.size == paths.size and times[0] == 0.0 and paths[0] == still
+  for i in 1..times.size { expect times[i - 1] < times[i] }
+  List.filled_by(times.size, i => (times[i], paths[i]))
+}
+
+fn ink_of(path: Str, radius: F64) -> [F64; 4] {
+  var ink = [1e9, 1e9, -1e9, -1e9]
+  for point in numbers(path).chunks(2) {
+    ink = [
+      min(ink[0], point[0] - radius),
+      min(ink[1], point[1] - radius),
+      max(ink[2], point[0] + radius),
+      max(ink[3], point[1] + radius),
+    ]
+  }
+
+  ink
+}
+
+fn Sprite.look(self, time: F64) -> Look {
+  @looks.last_where(look => look.since <= time) else panic("there's no shape yet")
+}
+
 fn Viewer.new(picture: Str, alphabet: Str) -> Viewer {
   shapes = Map.of(
     alphabet.char_list().filter(char => not char.is_space()),
@@ -56,20 +91,12 @@ fn Viewer.new(picture: Str, alphabet: Str) -> Viewer {
   radius = numbers(attribute(picture, "stroke-width"))[0] / 2.0
   var sprites = List<Sprite>()
   for element in picture.split_text("<path").list()[1..] {
-    var ink = [1e9, 1e9, -1e9, -1e9]
-    for point in numbers(attribute(element, "d")).chunks(2) {
-      ink = [
-        min(ink[0], point[0] - radius),
-        min(ink[1], point[1] - radius),
-        max(ink[2], point[0] + radius),
-        max(ink[3], point[1] + radius),
-      ]
-    }
-
-    char = shapes.get(attribute(element, "d")) else panic("a shape isn't one of the letters")
     sprites.push(Sprite {
-      char,
-      ink,
+      looks: read_paths(element).map(((since, path)) => Look {
+        since,
+        char: shapes.get(path) else panic("a shape isn't one of the letters"),
+        ink: ink_of(path, radius),
+      }),
       place: read_channel(element, "transform"),
       opacity: read_channel(element, "opacity"),
     })
@@ -86,14 +113,9 @@ fn Viewer.new(picture: Str, alphabet: Str) -> Viewer {
 fn Viewer.frame(self, time: F64) -> List<Seen> {
   @sprites
     .map(sprite => {
-      at = sprite.place.at(time)
-      ink = [
-        sprite.ink[0] + at[0],
-        sprite.ink[1] + at[1],
-        sprite.ink[2] + at[0],
-        sprite.ink[3] + at[1],
-      ]
-      Seen { char: sprite.char, baseline: at[1], ink, opacity: sprite.opacity.at(time)[0] }
+      (at, look) = (sprite.place.at(time), sprite.look(time))
+      ink = [look.ink[0] + at[0], look.ink[1] + at[1], look.ink[2] + at[0], look.ink[3] + at[1]]
+      Seen { char: look.char, baseline: at[1], ink, opacity: sprite.opacity.at(time)[0] }
     })
     .filter(seen => seen.opacity > 0.0)
     .sorted_by(seen => (seen.baseline, seen.ink[0]))
@@ -101,8 +123,11 @@ fn Viewer.frame(self, time: F64) -> List<Seen> {
 
 // Every time at which anything has a key.
 fn Viewer.key_times(self) -> List<F64> {
-  var times =
-    @sprites.flat_map(sprite => sprite.place.times + sprite.opacity.times).sorted_by(time => time)
+  var times = @sprites
+    .flat_map(
+      sprite => sprite.place.times + sprite.opacity.times + sprite.looks.map(look => look.since)
+    )
+    .sorted_by(time => time)
   times.dedup()
   times
 }
@@ -138,19 +163,25 @@ fn Viewer.expect_clear(self, time: F64) {
   }
 }
 
-fn watch(texts: [Text]) -> Viewer {
-  viewer =
-    Viewer(render(film.shoot(texts.map(text => layout.typeset(text, 20)), 60s)), texts.join(""))
+fn watch(texts: [Text], counting: Counting = :exact) -> Viewer {
+  viewer = Viewer(
+    render(film.shoot(texts.map(text => layout.typeset(text, 20, counting)), 60s)),
+    texts.join(""),
+  )
   times = viewer.key_times()
   var rests = List<Text>()
   for i in 1..times.size {
     gap = times[i] - times[i - 1]
     for part in [0.0, 0.5] { viewer.expect_clear(times[i - 1] + gap * part) }
 
+    // A letter may take a new shape at the key itself.
+    end = times[i] - 1e-9
+    viewer.expect_clear(end)
+
     // A long gap is one rest, or several if a phrase is repeated.
     for _ in 0..((gap * viewer.seconds / 60.0).round().to_int() else panic("bad time")) {
-      expect viewer.frame(times[i - 1]) == viewer.frame(times[i])
-      rests.push(spelling(viewer.frame(times[i])))
+      expect viewer.frame(times[i - 1]) == viewer.frame(end)
+      rests.push(spelling(viewer.frame(end)))
     }
   }
 
@@ -182,6 +213,26 @@ test "true anagrams are drawn with one set of letters, which never fade" {
   )
   sprites = watch(texts).sprites
   expect sprites.size == texts[0].replace(" ", "").size
+  expect sprites.all(sprite => sprite.opacity.values.all(value => value[0] == 1.0))
+}
+
+test "a puzzler's phrases rest as they were spelled, and no shape overlaps another" (
+  a: PuzzleKeys,
+  b: PuzzleKeys,
+  c: PuzzleKeys,
+) {
+  _ = watch([puzzle_text(a), puzzle_text(b), puzzle_text(c)], :puzzle)
+}
+
+test "a puzzler's anagrams are drawn with one set of letters, which never fade" {
+  texts: List<Text> = each(
+    ["Clint Eastwood", "Old West action"],
+    ["Listen", "Silent", "TINSEL", "tinsel"],
+    ["Tom Marvolo Riddle", "I am Lord\nVoldemort"],
+    ["Été", "étÉ"],
+  )
+  sprites = watch(texts, :puzzle).sprites
+  expect sprites.size == texts[0].replace(" ", "").char_count()
   expect sprites.all(sprite => sprite.opacity.values.all(value => value[0] == 1.0))
 }
 
@@ -222,8 +273,18 @@ test "at every frame, each letter is where the film has it, and as solid" (
   a: samples.Keys,
   b: samples.Keys,
 ) {
-  texts = [typed(a), typed(b), typed(a.reversed())]
-  shot = film.shoot(texts.map(text => layout.typeset(text, 20)), each(100ms, 100_500us, 60s))
+  expect_the_film([typed(a), typed(b), typed(a.reversed())], :exact, each(100ms, 100_500us, 60s))
+}
+
+test "at every frame, each letter has the case that the film gives it" (
+  a: PuzzleKeys,
+  b: PuzzleKeys,
+) {
+  expect_the_film([puzzle_text(a), puzzle_text(b)], :puzzle, each(100ms, 60s))
+}
+
+fn expect_the_film(texts: [Text], counting: Counting, hold: Duration) {
+  shot = film.shoot(texts.map(text => layout.typeset(text, 20, counting)), hold)
   viewer = Viewer(render(shot), texts.join(""))
   expect viewer.sprites.size == shot.lives.size
   expect viewer.seconds == 0.0 or (viewer.seconds - shot.length().float_seconds()).abs() < 1e-6
@@ -233,9 +294,9 @@ test "at every frame, each letter is where the film has it, and as solid" (
   expect viewer.key_times().all(time => times.has(time))
   for id, life in shot.lives {
     sprite = viewer.sprites[id]
-    expect sprite.char == life.poses[0].shape.char
     for frame, time in times {
       pose = life.poses[(frame - life.first_frame).clamp(0, life.poses.size - 1)]
+      expect sprite.look(time).char == pose.shape.char
       expect sprite.place.at(time) == [F64(pose.at.x), F64(pose.at.y)]
       expect (100.0 * sprite.opacity.at(time)[0] - F64(pose.opacity)).abs() < 1e-6
     }

@@ -14,18 +14,11 @@ spec fn Role.joins(self, pairs: [Pair]) -> Bool {
   @from is some(from) and @to is some(to) and pairs.has(Pair { from, to })
 }
 
-spec fn Role.joins_twins(self) -> Bool {
-  if @from is some(from) and @to is some(to) {
-    from.char == to.char and from.box == to.box
-  } else {
-    true
-  }
-}
-
 spec fn Part.suits_its_role(self) -> Bool {
-  (@role.from else @role.to) is some(letter)
-    and @char == letter.char
-    and @who.first_box == letter.box
+  (@role.from else @role.to) is some(first)
+    and (@role.to else @role.from) is some(last)
+    and @first == first.shape()
+    and @last == last.shape()
     and (@who.presence is :arriving) == (@role.from is none)
     and (@who.presence is :leaving) == (@role.to is none)
 }
