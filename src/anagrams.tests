@@ -1,5 +1,6 @@
 import ./choreography
-import ./samples { Keys, phrase, puzzle, typed }
+import ./counting { Counting }
+import ./samples { Keys, PuzzleKeys, phrase, puzzle, puzzle_text, typed }
 import ./scene { Errand, Scene }
 import ./stage
 
@@ -38,16 +39,24 @@ test "a puzzler counts letters and digits, and lists capitals" {
   expect check([puzzle("?!"), puzzle("…")]).text == "1 to 2: anagram (0)\n"
 }
 
-fn chars_seen(played: Scene, errand: Errand) -> List<Char> {
+fn chars_seen(played: Scene, errand: Errand, counting: Counting) -> List<Char> {
   played.actors
     .filter(actor => actor.poses.any(pose => pose.tint?.errand == errand))
-    .map(actor => actor.poses[0].shape.char)
+    .map(actor => counting.form(actor.poses[0].shape.char))
     .sorted()
 }
 
 test "what's spare or missing is just what drops out or arrives" (a: Keys, b: Keys) {
-  (before, after) = (phrase(typed(a)), phrase(typed(b)))
+  expect_agreement(phrase(typed(a)), phrase(typed(b)))
+}
+
+test "so it is for a puzzler, whose marks do neither" (a: PuzzleKeys, b: PuzzleKeys) {
+  expect_agreement(puzzle(puzzle_text(a)), puzzle(puzzle_text(b)))
+}
+
+fn expect_agreement(before: Phrase, after: Phrase) {
   played = choreography.change(before, after, stage.lane_height([before, after]))
   Comparison { spare, missing, .. } = compare(before, after)
-  expect spare == chars_seen(played, :leaving) and missing == chars_seen(played, :arriving)
+  expect spare == chars_seen(played, :leaving, before.counting)
+    and missing == chars_seen(played, :arriving, before.counting)
 }

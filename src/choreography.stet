@@ -25,6 +25,9 @@ const spreading_ticks = 12
 // How long a letter takes to change color.
 const tinting_ticks = 4
 
+// How long a mark takes to fade in its place.
+const fading_ticks = 10
+
 // What becomes of one letter. It has no `from` if it arrives, and no `to` if it leaves.
 data Role { from: Letter?, to: Letter? }
 
@@ -132,7 +135,8 @@ pub fn change(before: Phrase, after: Phrase, lane: Int) -> Scene {
 }
 
 fn Plan.new(before: Phrase, after: Phrase, kept: Kept, matched: Matching, lane: Int) -> Plan {
-  needs_lanes = matched.pairs.size + matched.spare.size + matched.missing.size > kept.pairs.size
+  needs_lanes = matched.pairs.size > kept.pairs.size
+    or (matched.spare + matched.missing).any(letter => letter.is_counted)
   Plan {
     stage: Stage(before, after, kept.line_shift, lane, needs_lanes),
     traffic: Traffic(),
@@ -157,6 +161,11 @@ fn Plan.clear_and_slide(edit self, kept: Kept, matched: Matching) -> List<Int> {
 // The ticks between one letter's start and the next's. A crowd gets going more quickly.
 fn stagger(count: Int) -> Int { (24 / (count + 1)).clamp(1, 4) }
 
+// How a letter leaves its place or comes to it. A mark that doesn't count just fades there.
+fn passing(letter: Letter, place: Point, corners: [Point]) -> List<Point> {
+  if letter.is_counted { motion.through(corners, 0) } else { List.filled(fading_ticks + 1, place) }
+}
+
 fn Plan.drop_out(edit self, spare: [Letter]) {
   claim @stage == old @stage
   claim every role: Role {
@@ -170,7 +179,7 @@ fn Plan.drop_out(edit self, spare: [Letter]) {
     }
 
     source = @stage.source(letter)
-    points = motion.through([source, @stage.below(source, 1)], 0)
+    points = passing(letter, source, [source, @stage.below(source, 1)])
     _ = @add(Role { from: letter, to: none }, Track { start: turn * stagger(spare.size), points })
   }
 }
@@ -238,7 +247,7 @@ fn Plan.bring_in(edit self, missing: [Letter]) {
     }
 
     target = @stage.target(letter)
-    points = motion.through([@stage.below(target, -1), target], 0)
+    points = passing(letter, target, [@stage.below(target, -1), target])
     id = @add(Role { from: none, to: letter }, Track { start: earliest, points })
     track = @soonest(id, points, Window { since: earliest }) else panic("a place never clears")
     earliest = track.start + stagger(missing.size)
@@ -372,6 +381,7 @@ fn Part.tint(self, done: Int) -> Tint? {
   left = @track.points.size - 1 - done
 
   // A hopper may wait on one side and pass on the other, so it goes by the side that it lands from.
+  // What never leaves its line has no tint.
   landing = @track.at(@track.end()).y
   approach = try @track.points.last_where(point => point.y != landing)
   (errand, ticks_from_rest): (Errand, Int) = match @who.presence {

@@ -315,3 +315,44 @@ test "a plan is found when neighbors grow and shrink" (seed: u64) {
     _ = play(first, second, 20, :puzzle)
   }
 }
+
+test "a puzzler's marks fade in plain ink where they stand, and the lines stay put for them" {
+  actors = play("one,\ntwo", "one\ntwo!", 20, :puzzle).actors
+  expect actors.all(actor => actor.keeps_baseline() and actor.poses.all(pose => pose.tint is none))
+  marks = actors.filter(actor => actor.poses.any(pose => pose.opacity < 100))
+  expect marks.map(actor => actor.char()) == [',', '!']
+  for mark in marks {
+    expect mark.poses.all(pose => pose.at == mark.poses[0].at)
+    expect mark.poses.count(pose => 0 < pose.opacity < 100) == fading_ticks - 1
+  }
+}
+
+test "a puzzler's marks hop to their twins, and spare letters and digits still drop out" {
+  errands = play("!ab7c", "ab!d", 20, :puzzle).actors
+    .map(actor => (actor.char(), actor.poses.filter_map(pose => pose.tint?.errand).first()))
+  expect errands.sorted_by(((char, _)) => char)
+    == [('!', :over), ('7', :leaving), ('a', none), ('b', none), ('c', :leaving), ('d', :arriving)]
+}
+
+test "a mark that fades stays in its line, even when the lines move" (
+  a: PuzzleKeys,
+  b: PuzzleKeys,
+) {
+  (first, second) = (puzzle_text(a), puzzle_text(b))
+  actors = play(first, second, 20, :puzzle).actors
+  for mark in actors.filter(actor => actor.char() is ',' | '\'') {
+    if mark.poses.all(pose => pose.opacity == 100) { continue }
+    expect mark.poses.all(pose => pose.at.x == mark.poses[0].at.x and pose.tint is none)
+
+    // It's level with each letter that slides along the same line.
+    rest = if mark.poses[0].opacity > 0 { 0 } else { mark.poses.size - 1 }
+    for slider in actors.filter(
+      actor => actor.poses.all(pose => pose.opacity == 100 and pose.tint is none)
+    ) {
+      if slider.poses[rest].at.y != mark.poses[rest].at.y { continue }
+      for tick, pose in mark.poses {
+        expect pose.opacity == 0 or pose.at.y == slider.poses[tick].at.y
+      }
+    }
+  }
+}

@@ -236,6 +236,15 @@ test "a puzzler's anagrams are drawn with one set of letters, which never fade" 
   expect sprites.all(sprite => sprite.opacity.values.all(value => value[0] == 1.0))
 }
 
+test "Listen becomes Silent! and returns, and only the ! fades, in place" {
+  sprites = watch(["Listen", "Silent!"], :puzzle).sprites
+  expect sprites.map(sprite => sprite.looks.map(look => "{look.char}").join(""))
+    == ["LlLL", "i", "sSss", "t", "e", "n", "!"]
+  for sprite in sprites[..6] { expect sprite.opacity.values.all(value => value[0] == 1.0) }
+  mark = sprites[6]
+  expect mark.opacity.values[0] == [0.0] and mark.place.values.all(at => at == mark.place.values[0])
+}
+
 test "long phrases on several lines" {
   _ = watch([
     "That's one small step for a man, one giant leap for mankind. Neil Armstrong",

@@ -30,3 +30,9 @@ timeout 1 "$PROGRAM" --check --width 9998 "$first" "$first" "$other" > report.tx
 test "$code" = 3
 test "$(head -n 1 report.txt)" = '1 to 2: anagram (5000)'
 test "$(sed -n 3p report.txt)" = "  spare: ${first% }"
+
+# For a puzzler, the paragraph is also an anagram of its mirror image in capitals.
+capitals=$(printf '%s' "$mirrored" | tr 'a-z' 'A-Z')
+"$PROGRAM" --puzzle "$text" "$capitals" -o puzzle.svg
+test "$(grep -c '^<path ' puzzle.svg)" -eq "$letters"
+test "$(grep -c 'attributeName="opacity"' puzzle.svg)" -eq 0
