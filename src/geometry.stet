@@ -18,6 +18,10 @@ pub spec fn Rect.has_area(self) -> Bool { @left < @right and @top < @bottom }
 
 pub fn Rect.is_empty(self) -> Bool { @right <= @left or @bottom <= @top }
 
+pub fn Rect.is_apart_from(self, other: Rect) -> Bool {
+  @right <= other.left or other.right <= @left or @bottom <= other.top or other.bottom <= @top
+}
+
 pub fn Rect.width(self) -> Int { @right - @left }
 
 pub fn Rect.height(self) -> Int { @bottom - @top }

@@ -105,13 +105,35 @@ pub fn Scene.checked(take actors: List<Actor>, last_tick: Size) -> Scene? {
   }
 
   if actors.any(actor => actor.poses.any(pose => pose.shape.box.is_empty())) { return none }
+  reaches = actors.map(actor => actor.reach(last_tick))
   for i in 0..actors.size {
     for j in 0..i {
-      if not keep_apart(actors[i], actors[j], last_tick) { return none }
+      // Most letters never come near each other, and needn't be compared tick by tick.
+      if reaches[i].is_apart_from(reaches[j]) {
+        proof far_apart(actors[i], actors[j], reaches[i], reaches[j], last_tick)
+      } else if not keep_apart(actors[i], actors[j], last_tick) {
+        return none
+      }
     }
   }
 
   Scene { actors, last_tick }
+}
+
+// A rectangle that the letter never leaves.
+fn Actor.reach(self, last_tick: Size) -> Rect {
+  require @poses.size > last_tick > 0
+  claim @stays_in(result, last_tick)
+
+  var reach = @sweep(0).from
+  for tick in 0..last_tick {
+    invariant @stays_in(reach, tick)
+
+    Sweep { from, to } = @sweep(tick)
+    reach = reach.joined(from).joined(to)
+  }
+
+  reach
 }
 
 fn keep_apart(a: Actor, b: Actor, last_tick: Size) -> Bool {

@@ -27,3 +27,32 @@ pub proof fn stop_apart(a: Step, b: Step) {
   require never_meet(a, b)
   claim never_meet(Step { ..a, from: a.to }, Step { ..b, from: b.to })
 }
+
+spec fn holds(area: Rect, box: Rect, at: Point) -> Bool {
+  area.left <= at.x + box.left
+    and at.x + box.right <= area.right
+    and area.top <= at.y + box.top
+    and at.y + box.bottom <= area.bottom
+}
+
+spec fn Step.stays_in(self, area: Rect) -> Bool {
+  holds(area, @box, @from.at) and holds(area, @box, @to.at)
+}
+
+spec fn Actor.stays_in(self, area: Rect, last_tick: Int) -> Bool {
+  last_tick < @poses.size and every tick in 0..last_tick { @step(tick).stays_in(area) }
+}
+
+proof fn steps_far_apart(a: Step, b: Step, a_area: Rect, b_area: Rect) {
+  require a.stays_in(a_area), b.stays_in(b_area), a_area.is_apart_from(b_area)
+  claim never_meet(a, b)
+}
+
+proof fn far_apart(a: Actor, b: Actor, a_area: Rect, b_area: Rect, last_tick: Int) {
+  require a.stays_in(a_area, last_tick), b.stays_in(b_area, last_tick), a_area.is_apart_from(b_area)
+  claim never_overlap(a, b, last_tick)
+
+  prove every tick in 0..last_tick { never_meet(a.step(tick), b.step(tick)) } by {
+    steps_far_apart(a.step(tick), b.step(tick), a_area, b_area)
+  }
+}
