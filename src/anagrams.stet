@@ -1,5 +1,10 @@
 // Reports whether each phrase is an anagram of the next, and if not, what's over or short.
-import ./layout { Phrase }
+part proofs/anagrams
+
+import ./counting { Counting }
+import ./layout { Letter, Phrase }
+import ./matching { Matching, count_form }
+import ./subsequence
 
 // `spare` is what the earlier phrase has over, and `missing` is what it lacks.
 pub data Comparison { count: Int, spare: List<Char>, missing: List<Char> }
@@ -22,11 +27,17 @@ pub fn check(phrases: [Phrase]) -> Report {
 }
 
 pub fn compare(before: Phrase, after: Phrase) -> Comparison {
+  claim result.count == before.letters.count(letter => letter.is_counted)
+  claim result.spare.is_sorted() and result.missing.is_sorted()
+  claim result.is_the_surplus(before.letters, after.letters)
+
   (had, wanted) = (counted(before), counted(after))
   Comparison { count: had.size, spare: left_over(had, wanted), missing: left_over(wanted, had) }
 }
 
 fn counted(phrase: Phrase) -> List<Char> {
+  claim every form: Char { result.count_of(form) == tally(phrase.letters, form) }
+
   phrase.letters.filter(letter => letter.is_counted).map(letter => letter.form)
 }
 
@@ -39,8 +50,21 @@ fn left_over(chars: [Char], others: [Char]) -> List<Char> {
   claim result.is_sorted()
 
   var unused = Map<Char, Int>(), left = List<Char>()
-  for char in others { unused.increment(char) }
-  for char in chars {
+  for at, char in others {
+    invariant every each_char: Char {
+      (unused.get(each_char) else 0) == others[..at].count_of(each_char)
+    }
+
+    unused.increment(char)
+  }
+
+  for at, char in chars {
+    invariant every each_char: Char {
+      surplus = chars[..at].count_of(each_char) - others.count_of(each_char)
+      left.count_of(each_char) == max(0, surplus)
+        and (unused.get(each_char) else 0) == max(0, -surplus)
+    }
+
     edit count = unused.get_or_insert(char, 0)
     if count > 0 { count -= 1 } else { left.push(char) }
   }

@@ -8,6 +8,7 @@
 // A letter that needs its other case takes it at one tick of its slide or its flight.
 part hopping, sliding, proofs/choreography
 
+import ./counting { Counting }
 import ./font { Shape }
 import ./geometry { Point }
 import ./layout { Letter, Phrase }
@@ -129,6 +130,7 @@ pub fn change(before: Phrase, after: Phrase, lane: Int) -> Scene {
   prove every role: Role { plan.roles().has(role) == role.is_in(matched) }
   played = plan.perform(before, after)
   proof performs_the_matching(played, plan.roles(), matched, before, after, lane)
+  proof keeps_each_form(played, matched, before, after, lane)
   proof starts_at_rest(played, matched, before, after, lane)
   proof ends_at_rest(played, matched, before, after, lane)
   played
@@ -314,14 +316,7 @@ fn Plan.perform(self, before: Phrase, after: Phrase) -> Scene {
   )
 
   (opening, closing) = (in_unison(openings), in_unison(closings))
-  actors = @parts.map(part => {
-    id = part.who.id
-    poses = opening[id].map(at => part.pose(0, at, part.first))
-      + List.filled_by(last_tick - 1, step => part.pose_on_track(step + 1))
-      + closing[id].map(at => part.pose(last_tick, at, part.last))
-    Actor { poses }
-  })
-
+  actors = @parts.map(part => part.act(opening[part.who.id], last_tick, closing[part.who.id]))
   tick_count = actors.first().map(actor => actor.poses.size - 1) else 1
   Scene.checked(actors, tick_count) else panic("the plan makes two letters overlap")
 }
@@ -339,6 +334,20 @@ fn in_unison(moves: [(Point, Point)]) -> List<List<Point>> {
   } else {
     [from]
   })
+}
+
+fn Part.act(self, opening: [Point], last_tick: Int, closing: [Point]) -> Actor {
+  require opening.size > 0, last_tick > 0, closing.size > 0
+  claim result.turns(@first, @last)
+  claim result.poses.first() == @pose(0, opening[0], @first)
+  claim result.poses.last() == @pose(last_tick, closing[closing.size - 1], @last)
+  claim if @who.presence is :staying { result.is_solid() }
+
+  Actor {
+    poses: opening.map(at => @pose(0, at, @first))
+      + List.filled_by(last_tick - 1, step => @pose_on_track(step + 1))
+      + closing.map(at => @pose(last_tick, at, @last)),
+  }
 }
 
 fn Part.pose_on_track(self, tick: Int) -> Pose {

@@ -13,9 +13,9 @@ pub fn Counting.form(self, char: Char) -> Char {
   }
 }
 
-pub fn Counting.counts(self, char: Char) -> Bool {
+pub fn Counting.counts(self, form: Char) -> Bool {
   match self {
     :exact => true
-    :puzzle => unicode.is_letter(char) or char.is_digit()
+    :puzzle => unicode.is_letter(form) or form.is_digit()
   }
 }

@@ -15,6 +15,6 @@ test "to a puzzler, a character of the font is only the same as itself and its o
 }
 
 test "to a puzzler, all of the font counts but these marks" {
-  marks = alphabet().filter(char => not Counting.puzzle.counts(char))
+  marks = alphabet().filter(char => not Counting.puzzle.counts(Counting.puzzle.form(char)))
   expect marks == "!\"#$%&'()*+,-./:;<=>?@[\\]^_`\{|}~–—‘’“”…".char_list()
 }

@@ -33,7 +33,7 @@ pub type Phrase {
   claim every letter in @letters { letter.follows(@counting) }
 
 pub spec fn Letter.follows(self, counting: Counting) -> Bool {
-  @form == counting.form(@char) and @is_counted == counting.counts(@char)
+  @form == counting.form(@char) and @is_counted == counting.counts(@form)
 }
 
 pub data NoGlyph { char: Char }
@@ -205,8 +205,16 @@ fn set_line(chars: [Char], line: Int, counting: Counting) -> List<Letter> {
     }
 
     box = font.glyph(char)?.box else fail NoGlyph { char }
-    (form, is_counted) = (counting.form(char), counting.counts(char))
-    letters.push(Letter { char, form, is_counted, line, x: left - box.left, box })
+    form = counting.form(char)
+    letters.push(Letter {
+      char,
+      form,
+      is_counted: counting.counts(form),
+      line,
+      x: left - box.left,
+      box,
+    })
+
     left += box.width() + letter_gap
   }
 

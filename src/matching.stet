@@ -8,7 +8,7 @@ const line_distance = 400
 
 pub data Matching { pairs: List<Pair>, spare: List<Letter>, missing: List<Letter> }
 
-spec fn count_form(letters: [Letter], form: Char) -> Int {
+pub spec fn count_form(letters: [Letter], form: Char) -> Int {
   letters.count(letter => letter.form == form)
 }
 
@@ -32,6 +32,13 @@ pub spec fn Matching.joins_like_letters(self) -> Bool {
   }
 }
 
+pub spec fn Matching.leaves_just_the_surplus(self, before: [Letter], after: [Letter]) -> Bool {
+  every form: Char {
+    surplus = count_form(before, form) - count_form(after, form)
+    count_form(@spare, form) == max(0, surplus) and count_form(@missing, form) == max(0, -surplus)
+  }
+}
+
 // The kept pairs stay on the baseline. The other letters get the shortest trips that are left.
 pub fn match_letters(before: Phrase, after: Phrase, kept: Kept) -> Matching {
   proved require is_common_sequence(kept.pairs, before.letters, after.letters)
@@ -40,6 +47,7 @@ pub fn match_letters(before: Phrase, after: Phrase, kept: Kept) -> Matching {
     result.spare.is_empty() and result.missing.is_empty()
   }
 
+  claim result.leaves_just_the_surplus(before.letters, after.letters)
   claim kept.pairs.is_prefix_of(result.pairs)
 
   var sources = copy before.letters, targets = copy after.letters
@@ -81,6 +89,7 @@ pub fn match_letters(before: Phrase, after: Phrase, kept: Kept) -> Matching {
 // Pairs the first A with the first A, the second with the second, and so on.
 fn pair_in_order(before: [Letter], after: [Letter]) -> Matching {
   claim result.accounts_for(before, after) and result.joins_like_letters()
+  claim result.leaves_just_the_surplus(before, after)
   claim if is_anagram(before, after) { result.spare.is_empty() and result.missing.is_empty() }
 
   var pairs = List<Pair>(), spare = List<Letter>(), missing = copy after

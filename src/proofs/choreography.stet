@@ -37,6 +37,55 @@ proof fn performs_the_matching(
   claim keeps_to(played, matched, before, after, lane)
 }
 
+// The actor is one letter throughout, and it only leaves or arrives if that letter is left over.
+spec fn stays_itself(actor: Actor, matched: Matching, counting: Counting) -> Bool {
+  if actor.poses.size == 0 { return false }
+  form = counting.form(actor.poses[0].shape.char)
+  (every pose in actor.poses { counting.form(pose.shape.char) == form })
+    and (not actor.leaves() or any letter in matched.spare { letter.form == form })
+    and (not actor.arrives() or any letter in matched.missing { letter.form == form })
+}
+
+proof fn role_keeps_its_form(
+  actor: Actor,
+  role: Role,
+  matched: Matching,
+  before: Phrase,
+  after: Phrase,
+  lane: Int,
+) {
+  require before.counting == after.counting
+  require matched.accounts_for(before.letters, after.letters), matched.joins_like_letters()
+  require role.is_in(matched), plays(actor, role, before, after, lane)
+  claim stays_itself(actor, matched, before.counting)
+
+  if role.from is some(from) { prove before.letters.count_of(from) > 0 }
+  if role.to is some(to) { prove after.letters.count_of(to) > 0 }
+}
+
+proof fn keeps_each_form(
+  played: Scene,
+  matched: Matching,
+  before: Phrase,
+  after: Phrase,
+  lane: Int,
+) {
+  require before.counting == after.counting
+  require matched.accounts_for(before.letters, after.letters), matched.joins_like_letters()
+  require keeps_to(played, matched, before, after, lane)
+  claim every actor in played.actors { stays_itself(actor, matched, before.counting) }
+
+  prove every actor in played.actors {
+    every role: Role {
+      if role.is_in(matched) and plays(actor, role, before, after, lane) {
+        stays_itself(actor, matched, before.counting)
+      }
+    }
+  } by {
+    role_keeps_its_form(actor, role, matched, before, after, lane)
+  }
+}
+
 proof fn starts_at_rest(
   played: Scene,
   matched: Matching,
