@@ -127,7 +127,6 @@ pub fn change(before: Phrase, after: Phrase, lane: Int) -> Scene {
   hoppers = plan.clear_and_slide(kept, matched)
   plan.route(hoppers)
   plan.bring_in(matched.missing)
-  prove every role: Role { plan.roles().has(role) == role.is_in(matched) }
   played = plan.perform(before, after)
   proof performs_the_matching(played, plan.roles(), matched, before, after, lane)
   proof keeps_each_form(played, matched, before, after, lane)

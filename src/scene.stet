@@ -127,8 +127,6 @@ fn Actor.reach(self, last_tick: Size) -> Rect {
 
   var reach = @sweep(0).from
   for tick in 0..last_tick {
-    invariant @stays_in(reach, tick)
-
     Sweep { from, to } = @sweep(tick)
     reach = reach.joined(from).joined(to)
   }

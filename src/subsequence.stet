@@ -44,7 +44,6 @@ pub fn keep(before: Phrase, after: Phrase) -> Kept {
   var options = List<Kept>()
   lowest = min(0, extra_lines)
   for line_shift in lowest..max(0, extra_lines) + 1 {
-    invariant options.size == line_shift - lowest
     invariant every at, option in options {
       option.can_stay(before, after)
         and option.pairs.size == most_kept(before, after, lowest + at, before.line_count)

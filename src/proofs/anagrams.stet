@@ -32,7 +32,10 @@ pub proof fn agrees_with_the_picture(before: Phrase, after: Phrase, form: Char) 
     }
   }
 
+  // The report leaves out all the letters of a form or none of them, in the first phrase.
   tallies_all_or_none(before.letters, before.counting, form)
+
+  // So it does in the second.
   tallies_all_or_none(after.letters, after.counting, form)
 }
 

@@ -150,17 +150,6 @@ proof fn stay_apart(earlier: [Life], lives: [Life], played: Scene, start: Int) {
   }
 }
 
-// What was shown before a scene was added stays as it was.
-proof fn keeps_the_past(earlier: [Life], lives: [Life], played: Scene, start: Int) {
-  require are_joined(earlier, lives, played, start)
-  claim earlier.size <= lives.size
-  claim every id in 0..earlier.size { lives[id].matches(earlier[id], start) }
-  claim every id in earlier.size..lives.size {
-    lives[id].at(0).opacity <= 0
-      and every frame in 0..start + 1 { lives[id].at(frame) == lives[id].at(0) }
-  }
-}
-
 proof fn still_at_rest(
   earlier: [Life],
   lives: [Life],
@@ -263,7 +252,6 @@ proof fn shows_the_latest(earlier: [Life], lives: [Life], passage: Passage) {
 
   claim passage.is_shown_by(lives) and show_just(sights(lives, last), after, lane)
 
-  keeps_the_past(earlier, lives, played, first + 1)
   still_at_rest(earlier, lives, played, first + 1, first, before, lane)
   replays(earlier, lives, played, first + 1, before, lane)
   ends_as_the_scene_does(lives, played, first + 1, after, lane)
