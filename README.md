@@ -13,13 +13,30 @@ SVG has its own stroke letters and no script, so it plays in a browser or in an 
     tmp/main LEMON MELON -o lemon.svg
     tmp/main --capitals Listen Silent Tinsel --hold 1.5s > listen.svg
     tmp/main -w 14 "THE PUBLIC ART GALLERIES" "LARGE PICTURE HALLS I BET" -o art.svg
+    tmp/main --puzzle "Clint Eastwood" "Old West action" -o clint.svg
+    tmp/main --check --puzzle "A decimal point" "I'm a dot in place!"
 
 | Option | Meaning |
 |-|-|
 | `-o`, `--out FILE` | Save the SVG instead of printing it. |
 | `-w`, `--width N` | Wrap lines at N characters. The default is 20, or more for long phrases. A newline in a phrase always starts a new line. |
 | `--hold TIME` | How long each phrase rests, from `100ms` to `60s`. The default is `2s`. |
-| `--capitals` | Draw every letter as a capital. Without it, `L` and `l` are different letters. |
+| `--capitals` | Draw every letter as a capital. Without it or `--puzzle`, `L` and `l` are different letters. |
+| `--puzzle` | Ignore case and marks, as puzzlers do, but keep the spelling. A letter changes case on its way, and a spare or missing mark fades in its place. A mark is anything but a letter or a digit. Accents still count. |
+| `--check` | Print a report instead of the picture. It needs two phrases or more, and can't be used with `-o`. |
+
+`--check` compares each phrase with the next and, if there are three or more, the last with the
+first. It exits with 0 if all are anagrams, and otherwise with 3.
+
+    $ tmp/main --check --puzzle Listen Silent "Tinsels, 7s"
+    1 to 2: anagram (6)
+    2 to 3: not an anagram
+      missing: 7 S S
+    3 to 1: not an anagram
+      spare: 7 S S
+
+The number in brackets is how many characters count. Spare ones are those that the earlier phrase
+has over, which would drop out of the picture, and missing ones are those that would arrive.
 
 The font has printable ASCII, curly quotes, dashes, the ellipsis, and Latin letters with one grave,
 acute, circumflex, tilde, macron, diaeresis, ring, caron or cedilla. Any other character, such as ż,
@@ -27,34 +44,44 @@ acute, circumflex, tilde, macron, diaeresis, ring, caron or cedilla. Any other c
 
 A sentence takes under a second to plan, 400 characters about 6 s, and 1,600 about 90 s. Long phrases
 also play for longer: a change of 400 characters lasts over 20 s, and one of 1,600 about a minute.
+A report on 10,000 characters takes a few hundredths of a second.
 
 ## How sure it is
 
 The proofs run from a phrase's text to the film, which is the place of every letter in every frame.
-They cover the runs that finish, and they stop before the film is written as an SVG.
+They cover the runs that finish, and they stop before the film is written as an SVG. Here letters
+are *alike* if they're identical or, with `--puzzle`, if they have the same capital.
 
 **Proved:**
 - A phrase is set with all of its letters and no others, in order, once its accents are composed.
   It's only refused for a character that the font lacks.
 - The film rests on each phrase in turn for the whole hold, and ends on the first. At rest, each of
   the phrase's letters is solid and still in its place, and nothing else can be seen.
-- Only identical letters are paired. Each letter is paired, dropped or brought in exactly once, and
-  none is dropped while an identical one is brought in.
-- The film keeps to that matching. A paired letter goes from its one place to the other, as the same
-  character, and is solid all the way.
-- For a true anagram, nothing enters, leaves or fades.
+- Only letters that are alike are paired. Each letter is paired, dropped or brought in exactly once, and
+  none is dropped while one like it is brought in.
+- The film keeps to that matching. A paired letter goes from its one place to the other, and is
+  solid all the way. It has its first shape and then its last, with one change at most, and no other.
+- If two phrases have just the same letters and marks, nothing enters, leaves or fades. With
+  `--puzzle`, their case may differ.
+- A comparison finds each character that counts as often as it's over or short, in Unicode order.
+  Those are just the ones that the matching leaves unpaired, apart from a puzzler's marks.
 - The letters that are chosen for the baselines are a longest common sequence, line by line. No other
   way of lining up the shorter phrase within the longer keeps more. They're paired as chosen.
 - The points that define a letter's strokes are more than half a pen's width inside its box.
 
-**Checked on every run:** the letters' boxes never overlap during a change. One that fails the check
-stops the program before anything is written. It's proved that if the changes pass, no two boxes that
-can be seen overlap anywhere in the film: in a change, a rest or a join, or between two frames.
+**Checked on every run:** the letters' boxes never overlap during a change, whichever shape each
+has, and no letter changes shape just as the change ends. A change that fails the check stops the
+program before anything is written. It's proved that if the changes pass, no two boxes that can be
+seen overlap anywhere in the film: in a change, a rest or a join, or between two frames.
 
 **Only tested:**
 - That each character looks like itself. The strokes are compared with src/specimen.txt, which anyone
   can read. Every accented letter that the font accepts is checked to be its plain letter and its
   accent, and no two characters have the same strokes.
+- Which characters have the same capital, and which are marks. That's tried for the whole font.
+- That unpaired letters drop out or arrive, while a puzzler's marks fade in place in plain ink.
+- The report's wording, which phrases it compares, its exit codes and its speed.
+- That pictures without `--puzzle` are as they were before it, which is tried on six lists of phrases.
 - That the SVG shows the film. The tests compare its markup, and play its text back to look at each
   frame, the spelling, overlaps, the edges of the picture and the seam of the loop. None uses a
   browser.
@@ -66,7 +93,8 @@ can be seen overlap anywhere in the film: in a change, a rest or a join, or betw
 
 ## The code
 
-In src/, `layout` sets a phrase in the letters of `font` and `strokes`. `subsequence` and `matching`
-choose which letter goes where. `choreography` and `hopping` plan a change on a `stage`, from
-`routes`, `motion` and the timetable in `traffic`, and `scene` checks it. `film` joins the changes,
-and `svg` writes them. The lemmas are in src/proofs/.
+In src/, `layout` sets a phrase in the letters of `font` and `strokes`. `counting` says which are
+alike, `anagrams` writes the report, and `subsequence` and `matching` choose which letter goes
+where. `choreography`, `sliding` and `hopping` plan a change on a `stage`, from `routes`, `motion`
+and the timetable in `traffic`, and `scene` checks it. `film` joins the changes, and `svg` writes
+them. The lemmas are in src/proofs/.
