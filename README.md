@@ -57,8 +57,8 @@ are *alike* if they're identical or, with `--puzzle`, if they have the same capi
   It's only refused for a character that the font lacks.
 - The film rests on each phrase in turn for the whole hold, and ends on the first. At rest, each of
   the phrase's letters is solid and still in its place, and nothing else can be seen.
-- Only letters that are alike are paired. Each letter is paired, dropped or brought in exactly once, and
-  none is dropped while one like it is brought in.
+- Only letters that are alike are paired. Each letter is paired, dropped or brought in exactly once,
+  and none is dropped while one like it is brought in.
 - The film keeps to that matching. A paired letter goes from its one place to the other, and is
   solid all the way. It has its first shape and then its last, with one change at most, and no other.
 - If two phrases have just the same letters and marks, nothing enters, leaves or fades. With

@@ -7,6 +7,8 @@ pub type Counting = exact | puzzle
 // Two characters are one letter if they have the same form. A letter like ǰ has no capital, and is
 // its own form.
 pub fn Counting.form(self, char: Char) -> Char {
+  claim if self is :exact { result == char }
+
   match self {
     :exact => char
     :puzzle => unicode.upper_char(char)
@@ -14,6 +16,8 @@ pub fn Counting.form(self, char: Char) -> Char {
 }
 
 pub fn Counting.counts(self, form: Char) -> Bool {
+  claim if self is :exact { result }
+
   match self {
     :exact => true
     :puzzle => unicode.is_letter(form) or form.is_digit()
