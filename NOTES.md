@@ -1,19 +1,25 @@
 # Notes
 
 ## Open questions
-None.
+- Should accents rise for a very bold pen? From `--pen 14` an accent may touch its own letter, and by
+  18 a ring has filled in and the two strokes of a double quote have run together. You asked for the
+  same strokes with every pen, so for now they stay where they are.
 
 ## Rules that must always hold
 1. Each resting phrase is spelled exactly as I gave it.
 2. No letter turns into a different one. With `--puzzle`, it only ever turns into its own other case.
 3. For a true anagram, nothing enters or leaves. With `--puzzle`, marks don't count, and may fade.
-4. Nothing that can be seen overlaps, in any frame, whichever shape a letter has.
+4. Nothing that can be seen overlaps, in any frame, whichever shape a letter has, and with any pen.
+   A letter and its accent count as one thing.
 5. A longest common sequence stays on the baseline, and only the other letters hop.
-6. Any phrases that can be drawn get their animation, even if the letters have to go one at a time.
+6. Any phrases that can be drawn get their animation, with every pen, even if the letters have to go
+   one at a time.
 7. The picture goes through all my phrases in order, and back to the first without a jump.
 8. The report and the picture agree. With the same options, what's reported as spare or missing is
    exactly what drops out or arrives.
-9. Without `--puzzle` and `--check`, every picture is as it was before they were added.
+9. Without `--puzzle` and `--check`, every picture is as it was before they were added. Without
+   `--pen`, or with `--pen 9`, every picture and report is as it was before that was added.
+10. Every stroke in every frame is exactly as thick as I asked.
 
 ## Other rules that a user would notice
 - Without `--puzzle`, `L` and `l` are different letters, and marks count. Spaces never count.
@@ -40,3 +46,5 @@ None.
   if the lines move. They don't move apart just for marks to fade.
 - `--check` lists each character as often as it's over or short, with accents composed, in Unicode
   order. With `--puzzle` it lists capitals, except for ǰ, ẗ, ẘ and ẙ, which have none.
+- Pens up to 13 change nothing but the thickness. From 14, letters and lines stand a little farther
+  apart, so that they can't touch. The picture is then larger, and the letters may take other routes.
