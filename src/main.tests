@@ -152,6 +152,10 @@ test "--check refuses a lone phrase, -o, and whatever the picture would" with sc
   })
 }
 
+fn digest_of(arguments: Str) -> Text {
+  codec.hex(sha256.sha256(run_command(arguments).stdout)).first_bytes(16)
+}
+
 // These are the digests of what the program drew before it had --puzzle and --check.
 test "without the newer options, the pictures are as they were" with scenarios {
   with_tool(() => {
@@ -163,6 +167,18 @@ test "without the newer options, the pictures are as they were" with scenarios {
       ("'one,\ntwo' 'one\ntwo.'", "ba5ea47faa7940ea"),
       ("'Î Wig, été' 'î wIG ÉTÉ'", "9162e225babc4134"),
     )
-    expect codec.hex(sha256.sha256(run_command(arguments).stdout)).first_bytes(16) == digest
+    expect digest_of(arguments) == digest
+  })
+}
+
+// And these are of what it drew before it had --pen.
+test "a puzzler's pictures are as they were" with scenarios {
+  with_tool(() => {
+    (arguments, digest) = each(
+      ("Listen Silent!", "c8ad5a3fe9627553"),
+      ("-w 9 'Clint Eastwood' 'Old West action'", "262f3f46c7054536"),
+      ("'Î Wig, été' 'î wIG ÉTÉ'", "ba59e486bdf76641"),
+    )
+    expect digest_of("--puzzle {arguments}") == digest
   })
 }
