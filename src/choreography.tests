@@ -1,7 +1,11 @@
 import random
 import unicode
 import ./counting { Counting }
+import ./font { Pen }
 import ./samples { Keys, PuzzleKeys, phrase, puzzle, puzzle_text, typed }
+
+// The pens whose boxes are larger than the default's.
+type BoldPen = Pen where it >= 14
 
 // What can be seen at a tick, in reading order.
 fn showing(played: Scene, tick: Int) -> List<(Int, Int, Char, Int)> {
@@ -25,9 +29,15 @@ fn at_rest(resting: Phrase, lane: Int) -> List<(Int, Int, Char, Int)> {
 }
 
 // A Scene has no overlaps, so what's left to test is that there is one, and how it starts and ends.
-fn play(first: Str, second: Str, width: Int = 20, counting: Counting = :exact) -> Scene {
+fn play(
+  first: Str,
+  second: Str,
+  width: Int = 20,
+  counting: Counting = :exact,
+  pen: Pen = font.default_pen,
+) -> Scene {
   (before, after) =
-    (layout.typeset(first, width, counting), layout.typeset(second, width, counting))
+    (layout.typeset(first, width, counting, pen), layout.typeset(second, width, counting, pen))
   lane = stage.lane_height([before, after])
   played = change(before, after, lane)
   expect showing(played, 0) == at_rest(before, lane)
@@ -74,8 +84,9 @@ test "awkward changes" {
     ("Ångström, ça va", "va ça, mörtsgnÅ"),
     ("a b", "\n\n\nab"),
   )
-  _ = play(first, second)
-  _ = play(second, first)
+  pen = each(9, 14, 16, 18)
+  _ = play(first, second, pen: pen)
+  _ = play(second, first, pen: pen)
 }
 
 test "the route of last resort works for every letter" (a: Keys, b: Keys) {
@@ -86,6 +97,13 @@ test "the route of last resort has room for a change of case" (a: PuzzleKeys, b:
   send_all_by_the_margin(
     puzzle(puzzle_text(a + b)),
     puzzle(other_case(puzzle_text(b.reversed() + a))),
+  )
+}
+
+test "the route of last resort has room for any pen" (a: PuzzleKeys, b: PuzzleKeys, pen: Pen) {
+  send_all_by_the_margin(
+    layout.typeset(puzzle_text(a + b), 20, :puzzle, pen),
+    layout.typeset(other_case(puzzle_text(b.reversed() + a)), 20, :puzzle, pen),
   )
 }
 
@@ -170,15 +188,20 @@ test "on any number of lines, the kept letters hold their baselines, and the oth
 }
 
 // The samples have just six letters, and none that's very wide, tall or flat.
-test "a plan is found for the font's odder letters, in narrow and wide lines" (seed: u64) {
+test "a plan is found for the font's odder letters, in narrow and wide lines" (
+  seed: u64,
+  bold_pen: BoldPen,
+) {
   chars = "W—@.|_`ÅģĵÇ…i1  \n".char_list()
   var rng = random.new(seed)
   first = List.filled_by(rng.below(30), _ => "{rng.choice(chars) else ' '}")
   var second = first + List.filled_by(rng.below(4), _ => "{rng.choice(chars) else ' '}")
   rng.shuffle(edit second)
   width = [1, 6, 60][rng.below(3)]
-  _ = play(first.join(""), second.join(""), width)
-  _ = play(second.join(""), first.join(""), width)
+  for pen in [font.default_pen, Int(bold_pen)] {
+    _ = play(first.join(""), second.join(""), width, pen: pen)
+    _ = play(second.join(""), first.join(""), width, pen: pen)
+  }
 }
 
 test "letters drop out and arrive one after another, and fade by degrees" {
@@ -296,7 +319,7 @@ test "every letter can change case within the gap beside it, however far it slid
 }
 
 // Lines that are tightly packed, and nearly the same, leave the sliders least room.
-test "a plan is found when neighbors grow and shrink" (seed: u64) {
+test "a plan is found when neighbors grow and shrink" (seed: u64, bold_pen: BoldPen) {
   chars = "îĩīïíĵľiljfrtgwaomÇ,'".char_list()
   var rng = random.new(seed)
   for _ in 0..20 {
@@ -312,7 +335,7 @@ test "a plan is found when neighbors grow and shrink" (seed: u64) {
       }
     }
 
-    _ = play(first, second, 20, :puzzle)
+    for pen in [font.default_pen, Int(bold_pen)] { _ = play(first, second, 20, :puzzle, pen) }
   }
 }
 

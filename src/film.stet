@@ -2,6 +2,7 @@
 part proofs/film
 
 import ./choreography
+import ./font { Pen }
 import ./geometry { Rect }
 import ./layout { Phrase }
 import ./matching { is_anagram }
@@ -23,6 +24,7 @@ spec fn Life.step(self, frame: Int) -> Step {
 // Phrase n begins to rest at frame `cues[n]`, and the last cue is the end of the film.
 pub type Film {
   pub readonly title: Text,
+  pub readonly pen: Pen,
   pub readonly times: List<Duration>,
   pub readonly cues: List<Int>,
   pub readonly lives: List<Life>,
@@ -92,7 +94,10 @@ spec fn Passage.is_shown_by(self, lives: [Life]) -> Bool {
 // Each phrase rests for `hold`, and then changes into the next. The last changes into the first.
 pub fn shoot(phrases: [Phrase], hold: Duration) -> Film {
   require phrases.size > 0, hold > 0s
-  require every phrase in phrases { phrase.counting == phrases[0].counting }
+  require every phrase in phrases {
+    phrase.counting == phrases[0].counting and phrase.pen == phrases[0].pen
+  }
+
   claim result.cues.size == phrases.size + 1
     and result.cues[0] == 0
     and result.cues[phrases.size] == result.times.size - 1
@@ -175,7 +180,7 @@ fn Film.new(title: Str, phrase: Phrase, lane: Int) -> Film {
   })
 
   proof rest_apart(lives, phrase, lane)
-  Film { title, times: [0s], cues: [0], lives }
+  Film { title, pen: phrase.pen, times: [0s], cues: [0], lives }
 }
 
 // Rests for `hold`, and then plays a scene, which has to start with the letters that are standing.

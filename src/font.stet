@@ -3,12 +3,12 @@ import unicode
 import ./geometry { Point, Rect }
 import ./strokes
 
-pub const pen_width = 9
-pub const capital_height = 70
+// The thickness of the strokes.
+pub type Pen = Int where 3 <= it <= 18
 
-// How far a box reaches past the middle of a stroke. It's more than half the pen, so there's paper
-// between two letters even when their boxes touch.
-const box_margin = 7
+pub const default_pen = 9
+pub const capital_height = 70
+const usual_margin = 7
 
 // From the top of a letter to the bottom of its accent.
 const accent_gap = 15
@@ -21,27 +21,31 @@ pub data Glyph { segments: List<Segment>, box: Rect }
 // A character as it's drawn, with its glyph's box.
 pub data Shape { char: Char, box: Rect }
 
+// How far a box reaches past the middle of a stroke. It's more than half the pen, so there's paper
+// between two letters even when their boxes touch. Only the boldest pens need more than the usual.
+fn box_margin(pen: Pen) -> Int { max(usual_margin, pen / 2 + 1) }
+
 // The pen never reaches the edge of the box, at a stroke's ends or at a curve's control point.
-spec fn Glyph.holds_its_ink(self) -> Bool {
+spec fn Glyph.holds_its_ink(self, pen: Pen) -> Bool {
   every segment in @segments {
     match segment {
-      :move(end) | :line(end) => has_room_for_pen(@box, end)
-      :curve(control, end) => has_room_for_pen(@box, control) and has_room_for_pen(@box, end)
+      :move(end) | :line(end) => has_room_for_pen(@box, end, pen)
+      :curve(control, end) =>
+        has_room_for_pen(@box, control, pen) and has_room_for_pen(@box, end, pen)
     }
   }
 }
 
-spec fn has_room_for_pen(box: Rect, at: Point) -> Bool {
-  2 * min(min(at.x - box.left, box.right - at.x), min(at.y - box.top, box.bottom - at.y))
-    > pen_width
+spec fn has_room_for_pen(box: Rect, at: Point, pen: Pen) -> Bool {
+  2 * min(min(at.x - box.left, box.right - at.x), min(at.y - box.top, box.bottom - at.y)) > pen
 }
 
-// Returns none for a character that the font doesn't have.
-pub fn glyph(char: Char) -> Glyph? {
-  claim if result is some(drawn) { drawn.box.has_area() and drawn.holds_its_ink() }
+// Returns none for a character that the font doesn't have. The pen only affects the box.
+pub fn glyph(char: Char, pen: Pen = default_pen) -> Glyph? {
+  claim if result is some(drawn) { drawn.box.has_area() and drawn.holds_its_ink(pen) }
 
   segments = strokes.of_letter(char).map(path => parse_path(path)) else try accented(char)
-  Glyph { segments, box: extent(segments).grown(box_margin) }
+  Glyph { segments, box: extent(segments).grown(box_margin(pen)) }
 }
 
 // Builds a letter such as é from its base and one mark.

@@ -14,21 +14,32 @@ const accented_letters: List<Text> = [
   "ģ",
 ]
 
-fn drawn(char: Char) -> Glyph { glyph(char) else panic("the font lacks {char}") }
+fn drawn(char: Char, pen: Pen = default_pen) -> Glyph {
+  glyph(char, pen) else panic("the font lacks {char}")
+}
 
-test "the font has just these characters, no two of them alike, with their ink inside their boxes" {
+test "the font has just these characters, and no two of them are alike" {
   var listed = ("‘’“”–—…" + accented_letters.join("")).char_list()
   for code in 33..=126 { listed.push(Char(u8(code))) }
   chars = alphabet()
   expect chars == listed.sorted()
 
   glyphs = chars.map(char => drawn(char))
-  for at, Glyph { segments, box } in glyphs {
+  for at, Glyph { segments, .. } in glyphs {
     expect glyphs[..at].all(other => other.segments != segments)
     expect segments[0] is :move(_)
-    for point in segments.flat_map(segment => segment.points()) {
-      room = [point.x - box.left, box.right - point.x, point.y - box.top, box.bottom - point.y]
-      expect room.all(distance => 2 * distance > pen_width)
+  }
+}
+
+test "every pen draws the same strokes, and its ink is inside the box" {
+  for char in alphabet() {
+    for pen in 3..=18 {
+      Glyph { segments, box } = drawn(char, pen)
+      expect segments == drawn(char).segments
+      for point in segments.flat_map(segment => segment.points()) {
+        room = [point.x - box.left, box.right - point.x, point.y - box.top, box.bottom - point.y]
+        expect room.all(distance => 2 * distance > pen)
+      }
     }
   }
 }
@@ -59,15 +70,17 @@ test "an accented letter is its plain letter, with its own accent standing clear
       expect shape(accent) == shape(usual_accent)
 
       (letter, mark) = (extent(body), extent(accent))
-      expect mark.left < letter.right + pen_width and letter.left - pen_width < mark.right
-      is_above = mark.bottom + pen_width < letter.top
-      hangs_below = mark.top >= 0 and mark.bottom > letter.bottom + pen_width
+      expect mark.left < letter.right + default_pen and letter.left - default_pen < mark.right
+      is_above = mark.bottom + default_pen < letter.top
+      hangs_below = mark.top >= 0 and mark.bottom > letter.bottom + default_pen
       expect if letters.starts_with("Ç") { hangs_below } else { is_above }
     }
   }
 }
 
 expect drawn('L').box == Rect { left: -7, top: -77, right: 45, bottom: 7 }
+expect drawn('L', 13).box == drawn('L', 3).box
+expect drawn('L', 18).box == Rect { left: -10, top: -80, right: 48, bottom: 10 }
 expect glyph('猫') is none
 expect glyph('\t') is none
 expect glyph('ệ') is none  // It has two marks, and leaving one out would misspell it.

@@ -3,7 +3,7 @@ part proofs/layout
 
 import unicode
 import ./counting { Counting }
-import ./font { Shape }
+import ./font { Pen, Shape }
 import ./geometry { Point, Rect }
 
 pub const letter_gap = 7
@@ -21,6 +21,7 @@ pub fn Letter.place(self) -> Rect { @box.placed(Point { x: @x, y: 0 }) }
 pub type Phrase {
   pub readonly text: Text,
   pub readonly counting: Counting,
+  pub readonly pen: Pen,
   pub readonly line_count: Int,
   pub readonly letters: List<Letter>,
 }
@@ -29,7 +30,7 @@ pub type Phrase {
   claim in_reading_order(@letters)
 
   // Each letter takes up the box that its ink is in.
-  claim every letter in @letters { font.glyph(letter.char)?.box == letter.box }
+  claim every letter in @letters { font.glyph(letter.char, @pen)?.box == letter.box }
   claim every letter in @letters { letter.follows(@counting) }
 
 pub spec fn Letter.follows(self, counting: Counting) -> Bool {
@@ -64,8 +65,13 @@ pub fn suitable_width(texts: [Text]) -> Int {
 }
 
 // `width` is in characters. A word that's longer than that gets a line to itself.
-pub fn typeset(text: Str, width: Int, counting: Counting = :exact) -> Phrase {
-  claim if succeeds { result.counting == counting }
+pub fn typeset(
+  text: Str,
+  width: Int,
+  counting: Counting = :exact,
+  pen: Pen = font.default_pen,
+) -> Phrase {
+  claim if succeeds { result.counting == counting and result.pen == pen }
 
   // No letter is lost, added, changed or put out of order.
   claim if succeeds {
@@ -74,7 +80,7 @@ pub fn typeset(text: Str, width: Int, counting: Counting = :exact) -> Phrase {
 
   // A phrase is only refused for a character that the font lacks.
   claim if fails {
-    any char in letters_of(unicode.nfc(text).char_list()) { font.glyph(char) is none }
+    any char in letters_of(unicode.nfc(text).char_list()) { font.glyph(char, pen) is none }
   }
 
   // An accented letter is one letter, whether it was typed as one character or as two.
@@ -97,14 +103,14 @@ pub fn typeset(text: Str, width: Int, counting: Counting = :exact) -> Phrase {
     invariant every letter in letters {
       0 <= letter.line < number
         and letter.box.has_area()
-        and font.glyph(letter.char)?.box == letter.box
+        and font.glyph(letter.char, pen)?.box == letter.box
         and letter.follows(counting)
     }
 
-    letters.append(set_line(line, number, counting))
+    letters.append(set_line(line, number, counting, pen))
   }
 
-  Phrase { text, counting, line_count: lines.size, letters }
+  Phrase { text, counting, pen, line_count: lines.size, letters }
 }
 
 pub fn Phrase.line(self, number: Int) -> List<Letter> {
@@ -170,7 +176,7 @@ fn wrap(words: [Word], width: Int) -> List<List<Char>> {
   lines
 }
 
-fn set_line(chars: [Char], line: Int, counting: Counting) -> List<Letter> {
+fn set_line(chars: [Char], line: Int, counting: Counting, pen: Pen) -> List<Letter> {
   claim if succeeds {
     spelling(result) == without_spaces(chars) and in_reading_order(result)
   }
@@ -179,13 +185,13 @@ fn set_line(chars: [Char], line: Int, counting: Counting) -> List<Letter> {
     every letter in result {
       letter.line == line
         and letter.box.has_area()
-        and font.glyph(letter.char)?.box == letter.box
+        and font.glyph(letter.char, pen)?.box == letter.box
         and letter.follows(counting)
     }
   }
 
   claim if fails {
-    any char in without_spaces(chars) { font.glyph(char) is none }
+    any char in without_spaces(chars) { font.glyph(char, pen) is none }
   }
 
   var letters = List<Letter>(), left = 0
@@ -195,7 +201,7 @@ fn set_line(chars: [Char], line: Int, counting: Counting) -> List<Letter> {
       letter.line == line
         and letter.x + letter.box.right < left
         and letter.box.has_area()
-        and font.glyph(letter.char)?.box == letter.box
+        and font.glyph(letter.char, pen)?.box == letter.box
         and letter.follows(counting)
     }
 
@@ -204,7 +210,7 @@ fn set_line(chars: [Char], line: Int, counting: Counting) -> List<Letter> {
       continue
     }
 
-    box = font.glyph(char)?.box else fail NoGlyph { char }
+    box = font.glyph(char, pen)?.box else fail NoGlyph { char }
     form = counting.form(char)
     letters.push(Letter {
       char,

@@ -72,6 +72,11 @@ test "a line breaks at each newline, and otherwise only at spaces, and keeps its
   expect unread.is_empty()
 }
 
+test "lines break at the same words whatever the pen" (keys: List<Key>, extra_width: u8, pen: Pen) {
+  (text, width) = (typed(keys), 1 + Int(extra_width) % 12)
+  expect read_back(typeset(text, width, pen: pen)) == read_back(typeset(text, width))
+}
+
 test "accents that are typed separately don't widen the lines" {
   expect suitable_width(["e\u{301}te\u{301} ".repeat(7)]) == suitable_width(["été ".repeat(7)])
 }

@@ -29,7 +29,7 @@ pub fn render(shot: Film) -> Text {
     <svg xmlns="http://www.w3.org/2000/svg" viewBox="{view.left} {view.top} {view.width()} {view.height()}" role="img">
     {title.xml()}
     <rect x="{view.left}" y="{view.top}" width="{view.width()}" height="{view.height()}" fill="{hex(paper)}"/>
-    <g fill="none" stroke="{hex(ink)}" stroke-width="{font.pen_width}" stroke-linecap="round" stroke-linejoin="round">
+    <g fill="none" stroke="{hex(ink)}" stroke-width="{shot.pen}" stroke-linecap="round" stroke-linejoin="round">
     {letters}</g>
     </svg>
 

@@ -1,5 +1,6 @@
 // These tests play the SVG's text back as a viewer would, and look at what's on the screen.
 import ./counting { Counting }
+import ./font { Pen }
 import ./geometry { Point }
 import ./layout
 import ./samples { PuzzleKeys, puzzle_text, typed }
@@ -163,11 +164,14 @@ fn Viewer.expect_clear(self, time: F64) {
   }
 }
 
-fn watch(texts: [Text], counting: Counting = :exact) -> Viewer {
-  viewer = Viewer(
-    render(film.shoot(texts.map(text => layout.typeset(text, 20, counting)), 60s)),
-    texts.join(""),
-  )
+fn watch(texts: [Text], counting: Counting = :exact, pen: Pen = font.default_pen) -> Viewer {
+  picture = render(film.shoot(texts.map(text => layout.typeset(text, 20, counting, pen)), 60s))
+
+  // The thickness is given once, for all the letters, and nothing scales it.
+  expect picture.count("stroke-width") == 1 and attribute(picture, "stroke-width") == "{pen}"
+  expect not picture.contains("scale")
+
+  viewer = Viewer(picture, texts.join(""))
   times = viewer.key_times()
   var rests = List<Text>()
   for i in 1..times.size {
@@ -243,6 +247,20 @@ test "Listen becomes Silent! and returns, and only the ! fades, in place" {
   for sprite in sprites[..6] { expect sprite.opacity.values.all(value => value[0] == 1.0) }
   mark = sprites[6]
   expect mark.opacity.values[0] == [0.0] and mark.place.values.all(at => at == mark.place.values[0])
+}
+
+test "with any pen, the phrases rest as spelled, and no ink overlaps or leaves the picture" (
+  a: PuzzleKeys,
+  b: PuzzleKeys,
+  counting: Counting,
+  pen: Pen,
+) {
+  _ = watch([puzzle_text(a), puzzle_text(b)], counting, pen)
+}
+
+// If the boxes stayed as they are for the default pen, the boldest would overlap here.
+test "letters that pass closely stay apart with every pen" {
+  _ = watch(["THE MORSE CODE", "HERE COME DOTS"], pen: each(3..=18))
 }
 
 test "long phrases on several lines" {
