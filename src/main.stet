@@ -6,12 +6,25 @@ import unicode
 import ./anagrams
 import ./counting { Counting }
 import ./film
+import ./font { Pen }
 import ./layout
 import ./svg
 
 type Width = Int where it >= 1, "has to be at least 1"
 type Hold = Duration where 100ms <= it <= 1m, "has to be from 100ms to 60s"
 type Phrases = List<Text> where it.size > 0
+
+// It's read from its own text, so that even a number too long for an Int is told the limits.
+data PenChoice { thickness: Pen }
+
+PenChoice is Shown {
+  fn text(self) -> Text { "{@thickness}" }
+}
+
+PenChoice is FromText {
+  misfit = "has to be a whole number from 3 to 18"
+  fn read(text: Str) -> PenChoice? { PenChoice { thickness: try Pen.of(try text.to_int()) } }
+}
 
 // Animates each phrase rearranging into the next, and the last into the first, as a looping SVG.
 data Options {
@@ -22,12 +35,19 @@ data Options {
   capitals: Bool,   // draw every letter as a capital, so that Listen is an anagram of Silent
   puzzle: Bool,     // ignore case and punctuation, as puzzlers do, but keep the spelling
   check: Bool,      // instead of the picture, report which are anagrams, and what's over or short
+
+  // how thick the strokes are, from 3 to 18
+  pen: PenChoice = PenChoice { thickness: font.default_pen },
 }
   where not check or phrases.size >= 2, "--check needs two phrases, or more",
     not check or out is none, "--check prints its report, so it can't be used with -o"
 
 Options is cli.Cli {
-  phrases as "PHRASE", out as "-o --out FILE", width as "-w --width N", hold as "--hold TIME"
+  phrases as "PHRASE",
+  out as "-o --out FILE",
+  width as "-w --width N",
+  hold as "--hold TIME",
+  pen as "--pen N"
 }
 
 fn report(exit_code: u8, message: Str) -> u8 {
@@ -58,7 +78,7 @@ fn main() -> u8 {
       return report(2, "phrase {phrases.size + 1} isn't UTF-8")
     }
 
-    phrases.push(layout.typeset(text, width, counting) catch e {
+    phrases.push(layout.typeset(text, width, counting, options.pen.thickness) catch e {
       return report(2, "phrase {phrases.size + 1}: the font has no {describe(e.char)}")
     })
   }

@@ -152,6 +152,86 @@ test "--check refuses a lone phrase, -o, and whatever the picture would" with sc
   })
 }
 
+test "a pen of 9 draws what the default does" with scenarios {
+  with_tool(() => {
+    expect run_command("--pen 9 L") == CommandResult {
+      stdout: """
+        <svg xmlns="http://www.w3.org/2000/svg" viewBox="-66 -117 132 234" role="img">
+        <title>L</title>
+        <rect x="-66" y="-117" width="132" height="234" fill="#fbf6ea"/>
+        <g fill="none" stroke="#22303c" stroke-width="9" stroke-linecap="round" stroke-linejoin="round">
+        <path d="M0 -70L0 0L38 0" transform="translate(-19 0)" opacity="1">
+        </path>
+        </g>
+        </svg>
+
+        """,
+    }
+  })
+}
+
+test "a pen up to 13 changes the thickness, and nothing else" with scenarios {
+  with_tool(() => {
+    (pen, arguments) = (each(3..=13), each("LEMON MELON", "--puzzle Listen Silent!"))
+    usual = run_command(arguments).stdout
+    expect run_command("--pen {pen} {arguments} -o pen.svg") == CommandResult {}
+    expect read_file("pen.svg") == usual.replace(`stroke-width="9"`, "stroke-width=\"{pen}\"")
+  })
+}
+
+test "the boldest pen draws the same O, in a picture that has room for it" with scenarios {
+  with_tool(() => {
+    expect run_command("--pen 18 O -o o.svg") == CommandResult {}
+    expect read_file("o.svg") == """
+      <svg xmlns="http://www.w3.org/2000/svg" viewBox="-80 -120 160 240" role="img">
+      <title>O</title>
+      <rect x="-80" y="-120" width="160" height="240" fill="#fbf6ea"/>
+      <g fill="none" stroke="#22303c" stroke-width="18" stroke-linecap="round" stroke-linejoin="round">
+      <path d="M30 -70Q0 -70 0 -35Q0 0 30 0Q60 0 60 -35Q60 -70 30 -70" transform="translate(-30 0)" opacity="1">
+      </path>
+      </g>
+      </svg>
+
+      """
+  })
+}
+
+test "--pen works with the other options" with scenarios {
+  with_tool(() => {
+    pen = each(3..=18)
+    phrases = ["ÉTÉ 7", "7 TÉÉ!"].map(text => layout.typeset(text, 4, :puzzle, pen))
+    expect run_command("--pen {pen} --puzzle --capitals -w 4 --hold 1s 'Été 7' '7 téé!'").stdout
+      == svg.render(film.shoot(phrases, 1s))
+  })
+}
+
+test "--check gives the same report with any pen" with scenarios {
+  with_tool(() => {
+    expect run_command("--check --puzzle --pen {each(3..=18)} Dormitory 'Dirty rooms!'")
+      == CommandResult { exit_code: 3, stdout: "1 to 2: not an anagram\n  missing: S\n" }
+  })
+}
+
+test "any other pen is refused with both limits, and nothing is printed or saved" with scenarios {
+  with_tool(() => {
+    pen = each("2", "19", "0", "-9", "99999999999999999999", "9.5", "9.0", "bold", "''")
+    expect run_command("{each("", "--check", "-o pen.svg")} --pen {pen} LEMON MELON")
+      == CommandResult {
+        exit_code: 2,
+        stderr: "letters: --pen has to be a whole number from 3 to 18 (see --help)\n",
+      }
+
+    expect read_file("pen.svg") is none
+  })
+}
+
+test "--help lists --pen" with scenarios {
+  with_tool(() => {
+    expect run_command("--help").stdout
+      .contains("--pen N         how thick the strokes are, from 3 to 18 (9 by default)")
+  })
+}
+
 fn digest_of(arguments: Str) -> Text {
   codec.hex(sha256.sha256(run_command(arguments).stdout)).first_bytes(16)
 }
@@ -167,7 +247,7 @@ test "without the newer options, the pictures are as they were" with scenarios {
       ("'one,\ntwo' 'one\ntwo.'", "ba5ea47faa7940ea"),
       ("'Î Wig, été' 'î wIG ÉTÉ'", "9162e225babc4134"),
     )
-    expect digest_of(arguments) == digest
+    expect digest_of("{each("", "--pen 9")} {arguments}") == digest
   })
 }
 
@@ -179,6 +259,6 @@ test "a puzzler's pictures are as they were" with scenarios {
       ("-w 9 'Clint Eastwood' 'Old West action'", "262f3f46c7054536"),
       ("'Î Wig, été' 'î wIG ÉTÉ'", "ba59e486bdf76641"),
     )
-    expect digest_of("--puzzle {arguments}") == digest
+    expect digest_of("--puzzle {each("", "--pen 9")} {arguments}") == digest
   })
 }
