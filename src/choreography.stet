@@ -121,6 +121,10 @@ pub fn change(before: Phrase, after: Phrase, lane: Int) -> Scene {
     every actor in result.actors { actor.is_solid() }
   }
 
+  claim if before.pen == after.pen {
+    every actor in result.actors { actor.suits(before.pen) }
+  }
+
   kept = subsequence.keep(before, after)
   matched = matching.match_letters(before, after, kept)
   var plan = Plan(before, after, kept, matched, lane)
@@ -130,6 +134,7 @@ pub fn change(before: Phrase, after: Phrase, lane: Int) -> Scene {
   played = plan.perform(before, after)
   proof performs_the_matching(played, plan.roles(), matched, before, after, lane)
   proof keeps_each_form(played, matched, before, after, lane)
+  proof suits_the_pen(played, matched, before, after, lane)
   proof starts_at_rest(played, matched, before, after, lane)
   proof ends_at_rest(played, matched, before, after, lane)
   played

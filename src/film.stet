@@ -34,6 +34,13 @@ pub type Film {
   // Letters never overlap, in a change or a rest, at a frame or at any moment between two.
   claim every frame in 0..@times.size { are_apart(@lives, frame) }
 
+  // The boxes that are kept apart are those of the pen that draws the film, so no ink sticks out.
+  claim every life in @lives { life.suits(@pen) }
+
+spec fn Life.suits(self, pen: Pen) -> Bool {
+  every pose in @poses { pose.shape.suits(pen) }
+}
+
 // A letter has a pose for the last frame, unless it has left by then.
 spec fn Life.fits(self, frame_count: Int) -> Bool {
   end = @first_frame + @poses.size
@@ -98,6 +105,7 @@ pub fn shoot(phrases: [Phrase], hold: Duration) -> Film {
     phrase.counting == phrases[0].counting and phrase.pen == phrases[0].pen
   }
 
+  claim result.pen == phrases[0].pen
   claim result.cues.size == phrases.size + 1
     and result.cues[0] == 0
     and result.cues[phrases.size] == result.times.size - 1
@@ -121,6 +129,7 @@ pub fn shoot(phrases: [Phrase], hold: Duration) -> Film {
   var film = Film(title, phrases[0], lane)
   spec var passages = List<Passage>()
   for at, before in phrases {
+    invariant film.pen == phrases[0].pen
     invariant film.cues.size == at + 1
       and film.cues[0] == 0
       and film.cues[at] == film.times.size - 1
@@ -169,7 +178,7 @@ pub fn shoot(phrases: [Phrase], hold: Duration) -> Film {
 // A film of one frame, which shows the phrase at rest.
 fn Film.new(title: Str, phrase: Phrase, lane: Int) -> Film {
   proved require stage.fits_in_a_lane(phrase, lane)
-  claim result.times.size == 1 and result.cues == [0]
+  claim result.times.size == 1 and result.cues == [0] and result.pen == phrase.pen
   claim show_just(sights(result.lives, 0), phrase, lane)
 
   lives = phrase.letters.map(letter => Life {
@@ -185,6 +194,8 @@ fn Film.new(title: Str, phrase: Phrase, lane: Int) -> Film {
 
 // Rests for `hold`, and then plays a scene, which has to start with the letters that are standing.
 fn Film.add(edit self, hold: Duration, played: Scene) {
+  proved require every actor in played.actors { actor.suits(@pen) }
+  claim @pen == old @pen
   claim @times.size == old @times.size + played.last_tick + 1
     and @cues == old @cues + [@times.size - 1]
   claim (old @times).is_prefix_of(@times) and lasts(@times, old @times.size - 1, hold)

@@ -21,6 +21,9 @@ pub data Glyph { segments: List<Segment>, box: Rect }
 // A character as it's drawn, with its glyph's box.
 pub data Shape { char: Char, box: Rect }
 
+// The box is the one that holds the character's ink when it's drawn with this pen.
+pub spec fn Shape.suits(self, pen: Pen) -> Bool { glyph(@char, pen)?.box == @box }
+
 // How far a box reaches past the middle of a stroke. It's more than half the pen, so there's paper
 // between two letters even when their boxes touch. Only the boldest pens need more than the usual.
 fn box_margin(pen: Pen) -> Int { max(usual_margin, pen / 2 + 1) }
@@ -46,6 +49,13 @@ pub fn glyph(char: Char, pen: Pen = default_pen) -> Glyph? {
 
   segments = strokes.of_letter(char).map(path => parse_path(path)) else try accented(char)
   Glyph { segments, box: extent(segments).grown(box_margin(pen)) }
+}
+
+// Every pen has the same characters, with the same strokes.
+claim every char: Char, pen: Pen {
+  if glyph(char, pen) returns chosen {
+    if glyph(char) returns usual { chosen?.segments == usual?.segments }
+  }
 }
 
 // Builds a letter such as é from its base and one mark.

@@ -1,7 +1,7 @@
 // One phrase changing into the next, tick by tick. A Scene can't be made if its letters overlap.
 part proofs/scene
 
-import ./font { Shape }
+import ./font { Pen, Shape }
 import ./geometry { Point, Rect, Sweep }
 
 pub const tick_time = 50ms
@@ -30,6 +30,10 @@ pub spec fn Actor.turns(self, first: Shape, last: Shape) -> Bool {
         or (@poses[tick - 1].shape == first and @poses[tick].shape == last)
     }
     and every pose in @poses { pose.shape == first or pose.shape == last }
+}
+
+pub spec fn Actor.suits(self, pen: Pen) -> Bool {
+  every pose in @poses { pose.shape.suits(pen) }
 }
 
 pub spec fn Actor.arrives(self) -> Bool { @poses.first()?.opacity == 0 }

@@ -86,6 +86,27 @@ proof fn keeps_each_form(
   }
 }
 
+proof fn suits_the_pen(played: Scene, matched: Matching, before: Phrase, after: Phrase, lane: Int) {
+  require matched.accounts_for(before.letters, after.letters)
+  require keeps_to(played, matched, before, after, lane)
+  claim if before.pen == after.pen {
+    every actor in played.actors { actor.suits(before.pen) }
+  }
+
+  prove every actor in played.actors {
+    every role: Role {
+      if before.pen == after.pen
+          and role.is_in(matched)
+          and plays(actor, role, before, after, lane) {
+        actor.suits(before.pen)
+      }
+    }
+  } by {
+    if role.from is some(from) { prove before.letters.count_of(from) > 0 }
+    if role.to is some(to) { prove after.letters.count_of(to) > 0 }
+  }
+}
+
 proof fn starts_at_rest(
   played: Scene,
   matched: Matching,
