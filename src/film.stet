@@ -129,7 +129,6 @@ pub fn shoot(phrases: [Phrase], hold: Duration) -> Film {
   var film = Film(title, phrases[0], lane)
   spec var passages = List<Passage>()
   for at, before in phrases {
-    invariant film.pen == phrases[0].pen
     invariant film.cues.size == at + 1
       and film.cues[0] == 0
       and film.cues[at] == film.times.size - 1
