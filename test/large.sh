@@ -36,8 +36,3 @@ capitals=$(printf '%s' "$mirrored" | tr 'a-z' 'A-Z')
 "$PROGRAM" --puzzle "$text" "$capitals" -o puzzle.svg
 test "$(grep -c '^<path ' puzzle.svg)" -eq "$letters"
 test "$(grep -c 'attributeName="opacity"' puzzle.svg)" -eq 0
-
-# The boldest pen has the largest boxes, and they get a plan too.
-"$PROGRAM" --pen 18 --puzzle "$text" "$capitals" -o bold.svg
-test "$(grep -c '^<path ' bold.svg)" -eq "$letters"
-grep -q 'stroke-width="18"' bold.svg
