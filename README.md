@@ -14,6 +14,7 @@ SVG has its own stroke letters and no script, so it plays in a browser or in an 
     tmp/main --capitals Listen Silent Tinsel --hold 1.5s > listen.svg
     tmp/main -w 14 "THE PUBLIC ART GALLERIES" "LARGE PICTURE HALLS I BET" -o art.svg
     tmp/main --puzzle "Clint Eastwood" "Old West action" -o clint.svg
+    tmp/main --pen 12 LEMON MELON -o bold.svg
     tmp/main --check --puzzle "A decimal point" "I'm a dot in place!"
 
 | Option | Meaning |
@@ -21,6 +22,7 @@ SVG has its own stroke letters and no script, so it plays in a browser or in an 
 | `-o`, `--out FILE` | Save the SVG instead of printing it. |
 | `-w`, `--width N` | Wrap lines at N characters. The default is 20, or more for long phrases. A newline in a phrase always starts a new line. |
 | `--hold TIME` | How long each phrase rests, from `100ms` to `60s`. The default is `2s`. |
+| `--pen N` | How thick the strokes are, as a whole number from 3 to 18. The default is 9, and a capital is 70 high. From 14, the letters stand a little farther apart, and an accent may touch its own letter. |
 | `--capitals` | Draw every letter as a capital. Without it or `--puzzle`, `L` and `l` are different letters. |
 | `--puzzle` | Ignore case and marks, as puzzlers do, but keep the spelling. A letter changes case on its way, and a spare or missing mark fades in its place. A mark is anything but a letter or a digit. Accents still count. |
 | `--check` | Print a report instead of the picture. It needs two phrases or more, and can't be used with `-o`. |
@@ -44,6 +46,7 @@ acute, circumflex, tilde, macron, diaeresis, ring, caron or cedilla. Any other c
 
 A sentence takes under a second to plan, 400 characters about 6 s, and 1,600 about 90 s. Long phrases
 also play for longer: a change of 400 characters lasts over 20 s, and one of 1,600 about a minute.
+The boldest pens can take about half as long again to plan.
 A report on 10,000 characters takes a few hundredths of a second.
 
 ## How sure it is
@@ -67,7 +70,9 @@ are *alike* if they're identical or, with `--puzzle`, if they have the same capi
   Those are just the ones that the matching leaves unpaired, apart from a puzzler's marks.
 - The letters that are chosen for the baselines are a longest common sequence, line by line. No other
   way of lining up the shorter phrase within the longer keeps more. They're paired as chosen.
-- The points that define a letter's strokes are more than half a pen's width inside its box.
+- Every pen has the same characters, with the same strokes.
+- The film has the pen that its phrases were set with. In every frame, the points that define a
+  letter's strokes are more than half that pen's width inside its box.
 
 **Checked on every run:** the letters' boxes never overlap during a change, whichever shape each
 has, and no letter changes shape just as the change ends. A change that fails the check stops the
@@ -82,6 +87,9 @@ seen overlap anywhere in the film: in a change, a rest or a join, or between two
 - That unpaired letters drop out or arrive, while a puzzler's marks fade in place in plain ink.
 - The report's wording, which phrases it compares, its exit codes and its speed.
 - That pictures without `--puzzle` are as they were before it, which is tried on six lists of phrases.
+  Those and three puzzles are also as they were before `--pen`, without it or with `--pen 9`.
+- That the SVG's strokes are as thick as the pen, that a bad pen is refused, and that the pen changes
+  neither the line breaks nor the report.
 - That the SVG shows the film. The tests compare its markup, and play its text back to look at each
   frame, the spelling, overlaps, the edges of the picture and the seam of the loop. None uses a
   browser.
@@ -89,7 +97,7 @@ seen overlap anywhere in the film: in a change, a rest or a join, or between two
   passes its phrases and options on.
 - That the chosen letters really slide along their baselines, that the others hop with staggered
   starts and in the right colors, and that repeated letters take the shortest trips.
-- That a plan is always found.
+- That a plan is always found, with every pen.
 
 ## The code
 
