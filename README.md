@@ -40,9 +40,10 @@ first. It exits with 0 if all are anagrams, and otherwise with 3.
 The number in brackets is how many characters count. Spare ones are those that the earlier phrase
 has over, which would drop out of the picture, and missing ones are those that would arrive.
 
-The font has printable ASCII, curly quotes, dashes, the ellipsis, and Latin letters with one grave,
-acute, circumflex, tilde, macron, diaeresis, ring, caron or cedilla. Any other character, such as ż,
-ğ or ø, is refused with exit code 2, as is a bad option. A failed save gives 1.
+The font has printable ASCII and ‘ ’ “ ” – — …. It also has the letters A to Z, in either case, with
+one grave, acute, circumflex, tilde, macron, diaeresis, ring, caron or cedilla, if Unicode has that
+letter as a single character. Anything else, such as ż, ğ, ø or n̈, is refused with exit code 2, as is
+a bad option. A failed save gives 1.
 
 A sentence takes under a second to plan, 400 characters about 6 s, and 1,600 about 90 s. Long phrases
 also play for longer: a change of 400 characters lasts over 20 s, and one of 1,600 about a minute.
@@ -51,41 +52,46 @@ A report on 10,000 characters takes a few hundredths of a second.
 
 ## How sure it is
 
-The proofs run from a phrase's text to the film, which is the place of every letter in every frame.
-They cover the runs that finish, and they stop before the film is written as an SVG. Here letters
-are *alike* if they're identical or, with `--puzzle`, if they have the same capital.
+The proofs are about the *film*, which is the program's plan of every letter's place in every frame.
+They don't cover writing it as an SVG, and they don't promise that a run finishes, or how soon.
+Here a "letter" is any character but a space or a newline. Two are *alike* if they're identical or,
+with `--puzzle`, if they have the same capital.
 
 **Proved:**
-- A phrase is set with all of its letters and no others, in order, once its accents are composed.
-  It's only refused for a character that the font lacks.
+- A phrase is laid out with all of its letters and no others, in order. A letter and its accent count
+  as one. A phrase is only refused for a character that the font lacks, or with `--capitals`, for
+  one whose capital it lacks.
 - The film rests on each phrase in turn for the whole hold, and ends on the first. At rest, each of
   the phrase's letters is solid and still in its place, and nothing else can be seen.
-- Only letters that are alike are paired. Each letter is paired, dropped or brought in exactly once,
-  and none is dropped while one like it is brought in.
-- The film keeps to that matching. A paired letter goes from its one place to the other, and is
-  solid all the way. It has its first shape and then its last, with one change at most, and no other.
+- In a change, each letter either goes to the place of one that's alike, or leaves, or arrives. None
+  leaves while one like it arrives.
+- A letter that goes to a new place is solid all the way, and never turns into a different one. With
+  `--puzzle` it may change case, once at most.
 - If two phrases have just the same letters and marks, nothing enters, leaves or fades. With
   `--puzzle`, their case may differ.
-- A comparison finds each character that counts as often as it's over or short, in Unicode order.
-  Those are just the ones that the matching leaves unpaired, apart from a puzzler's marks.
-- The letters that are chosen for the baselines are a longest common sequence, line by line. No other
-  way of lining up the shorter phrase within the longer keeps more. They're paired as chosen.
+- `--check` finds each spare or missing character as often as it's over or short, in Unicode order.
+  Those are just the ones that leave or arrive in the film, apart from the marks that `--puzzle`
+  ignores.
+- The letters that are chosen to slide are a longest common sequence, line by line. So wrapping can
+  leave fewer of them. A phrase with fewer lines is lined up where the most letters can slide.
 - Every pen has the same characters, with the same strokes.
-- The film has the pen that its phrases were set with. In every frame, the points that define a
-  letter's strokes are more than half that pen's width inside its box.
+- In every frame, each letter has a box around it, with room for its strokes at the chosen pen.
 
-**Checked on every run:** the letters' boxes never overlap during a change, whichever shape each
-has, and no letter changes shape just as the change ends. A change that fails the check stops the
-program before anything is written. It's proved that if the changes pass, no two boxes that can be
-seen overlap anywhere in the film: in a change, a rest or a join, or between two frames.
+**Checked whenever a picture is made:** the boxes of visible letters never overlap during a change.
+If they did, the program would stop before writing anything. It's proved that once the changes pass
+this check, those boxes don't overlap anywhere in the film, even between frames. A letter shares its
+box with its accent, so with a bold pen those two can touch.
 
 **Only tested:**
 - That each character looks like itself. The strokes are compared with src/specimen.txt, which anyone
   can read. Every accented letter that the font accepts is checked to be its plain letter and its
-  accent, and no two characters have the same strokes.
+  accent, and no two characters have the same strokes. No test judges how they read with a bold pen,
+  and at 18 an ī looks like a small T.
 - Which characters have the same capital, and which are marks. That's tried for the whole font.
-- That unpaired letters drop out or arrive, while a puzzler's marks fade in place in plain ink.
-- The report's wording, which phrases it compares, its exit codes and its speed.
+- How letters leave and arrive: they drop out or come down, while a puzzler's marks fade in place in
+  plain ink.
+- The report's verdict of "anagram" or "not an anagram", the rest of its wording, which phrases it
+  compares, its exit codes and its speed.
 - That pictures without `--puzzle` are as they were before it, which is tried on six lists of phrases.
   Those and three puzzles are also as they were before `--pen`, without it or with `--pen 9`.
 - That the SVG's strokes are as thick as the pen, that a bad pen is refused, and that the pen changes
@@ -97,7 +103,7 @@ seen overlap anywhere in the film: in a change, a rest or a join, or between two
   passes its phrases and options on.
 - That the chosen letters really slide along their baselines, that the others hop with staggered
   starts and in the right colors, and that repeated letters take the shortest trips.
-- That a plan is always found, with every pen.
+- That any phrases that the font can draw get a picture, with every pen.
 
 ## The code
 
