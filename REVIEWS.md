@@ -56,3 +56,38 @@ refrain or a pattern to get this slow: a sonnet of 600 characters with its halve
   refused phrase leaves the old file alone.
 - Large input: 1,000 phrases (0.2 s), a report on 100,000 characters (0.1 s), and a shuffle of 1,600
   (79 s). 1,700 characters dropping out to an empty phrase took 2 s, but 713 MB.
+
+## 2027-01-09, a second look, at d56fb56
+
+I found no new bug. The code hasn't changed since the review above, so its bug is still open.
+
+### For the owner to decide
+- **When lines tie, the one that slides least can lose.** In `tmp/main $'ALONE\nA LONE' ALONE`, the
+  first line is already right, but it drops out, and the second slides together. NOTES.md says that
+  of several longest sequences, the one that slides least is kept. That held once the lines were
+  lined up, but not in choosing how to line them up, where the middle wins a tie.
+- **With `--puzzle`, marks can outvote letters.** From `...so` to `so...`, the three dots slide and
+  both letters hop. The ticket said that marks slide or hop as before, so this may be wanted.
+- **ď, ľ, ť and Ľ have a wedge on top.** Printed Czech and Slovak use a mark like an apostrophe
+  beside them, as in `šťastie` and `Ľubica`. The font does follow print for the Latvian ģ.
+- **Narrow columns plan more slowly than README.md says.** A shuffled paragraph of 399 characters
+  took 11 s at the default width, 23 s with `-w 10`, and 27 s with `-w 1`. Reversing 40 names, one to
+  a line, took 30 s. These ran four at a time, on four cores, and README.md gives about 6 s.
+
+### What I tried
+- The rules that the first review checked only on single lines, or not at all. About 31,000 lists
+  went through a new checker that plays the SVG's text, with pens from 3 to 18 and five widths. It
+  looked at wrapping, centering, spaces, the longest sequence on several lines, the least sliding,
+  the shortest trips (by brute force), staggered starts, changes of case, fading marks and overlaps.
+  The tie above was all that it found.
+- The lists were made to be awkward: letters whose two cases differ most in width, such as î and Î,
+  marks that can pass each other, blank lines and many repeats. Another 104,000 each got a picture.
+- A puzzle played in an `<img>` in Chromium, in real time, which I looked at in 16 screenshots. I
+  also looked at about 90 accented letters with four pens. There's no other browser here.
+- About 30 long inputs in other shapes: one line, one word to a line, a column into a paragraph, 400
+  blank lines, digits and DNA. None took over 30 s. 10,000 short phrases took 5 s, but 770 MB.
+- Reports on 10,000 accented letters, newlines or spaces, and on 20 such long phrases (under 0.1 s).
+- Saving to a named pipe, /dev/stdout, a folder, and hard, dangling and looping links. A save that's
+  cut short by a size limit exits with 1, and leaves the old file whole.
+- Phrases that look like options or their values, and options given twice. The last one wins, so
+  `--pen 19 --pen 12` is accepted.
