@@ -1,7 +1,7 @@
 // These tests run the real main on a simulated machine.
 import codec
 import sha256
-import server/scenarios { CommandResult, read_file, run_command }
+import server/scenarios { CommandResult, read_file, run_command, write_file }
 
 fn with_tool(scene: fn()) { scenarios.run(main, autostart: false, scene) }
 
@@ -29,6 +29,22 @@ test "mistakes on the command line exit with 2, and a failed save with 1" with s
     expect run_command("A --width 0").exit_code == 2
     expect run_command("A --hold 0s").exit_code == 2
     expect run_command("A -o missing/a.svg").exit_code == 1
+  })
+}
+
+test "a phrase that begins with -o is refused, unless it comes after --" with scenarios {
+  with_tool(() => {
+    write_file("logy", "my notes\n")
+    expect run_command("-ology gooly") == CommandResult {
+      exit_code: 2,
+      stderr: "letters: \"-ology\" isn't an option. If it's a phrase, put -- before the phrases. "
+        + "To save a file, put a space after -o\n",
+    }
+
+    expect run_command("--check -- -ology gooly")
+      == CommandResult { exit_code: 3, stdout: "1 to 2: not an anagram\n  spare: -\n" }
+    expect run_command("-- -ology gooly").stdout.contains("<title>-ology → gooly</title>")
+    expect read_file("logy") == "my notes\n"
   })
 }
 
