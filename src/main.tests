@@ -1,7 +1,7 @@
 // These tests run the real main on a simulated machine.
 import codec
 import sha256
-import server/scenarios { CommandResult, read_file, run_command, write_file }
+import server/scenarios { CommandResult, main_host, read_file, run_command, write_file }
 
 fn with_tool(scene: fn()) { scenarios.run(main, autostart: false, scene) }
 
@@ -45,6 +45,42 @@ test "a phrase that begins with -o is refused, unless it comes after --" with sc
       == CommandResult { exit_code: 3, stdout: "1 to 2: not an anagram\n  spare: -\n" }
     expect run_command("-- -ology gooly").stdout.contains("<title>-ology → gooly</title>")
     expect read_file("logy") == "my notes\n"
+  })
+}
+
+// Options, their values and phrases, which can be taken for one another.
+const confusing_words: List<Text> = [
+  "-o", "--out", "--out=a", "--", "-w5", "-oa", "-o b", "-ho", "a", "b",
+]
+
+// The files that a command line names, by README.md's rule.
+fn named_files(words: [Text]) -> List<Text> {
+  var names = List<Text>()
+  for at, word in words {
+    if word == "--" { break }
+    if word.strip_prefix("--out=") is some(name) { names.push(name) }
+    if word is "-o" | "--out" and words.get(at + 1) is some(name) { names.push(name) }
+  }
+
+  names
+}
+
+test "whatever the command line, no file is written unless it was named" with scenarios {
+  with_tool(() => {
+    (first, second) = (each(confusing_words), each(confusing_words))
+    for third in confusing_words {
+      words: List<Text> = [first, second, third, "phrase"]
+      _ = run_command(words.map(word => "'{word}'").join(" "))
+      written = main_host().edit_disk((edit disk) => replace(edit disk.files, Map()).keys())
+      expect (words, written.filter(name => not named_files(words).has(name))) == (words, [])
+    }
+  })
+}
+
+test "an option's value may still be joined to --out= or -w" with scenarios {
+  with_tool(() => {
+    expect run_command("-w2 'AB CD' --out=-ology") == CommandResult {}
+    expect read_file("-ology") == run_command("'AB\nCD'").stdout
   })
 }
 
