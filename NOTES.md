@@ -20,6 +20,7 @@
 9. Without `--puzzle` and `--check`, every picture is as it was before they were added. Without
    `--pen`, or with `--pen 9`, every picture and report is as it was before that was added.
 10. Every stroke in every frame is exactly as thick as I asked.
+11. No file is written unless I named it, as a word of its own after `-o`, or with `--out`.
 
 ## Other rules that a user would notice
 - Without `--puzzle`, `L` and `l` are different letters, and marks count. Spaces never count.

@@ -16,16 +16,18 @@ SVG has its own stroke letters and no script, so it plays in a browser or in an 
     tmp/main --puzzle "Clint Eastwood" "Old West action" -o clint.svg
     tmp/main --pen 12 LEMON MELON -o bold.svg
     tmp/main --check --puzzle "A decimal point" "I'm a dot in place!"
+    tmp/main -o dash.svg -- -ology gooly
 
 | Option | Meaning |
 |-|-|
-| `-o`, `--out FILE` | Save the SVG instead of printing it. |
+| `-o`, `--out FILE` | Save the SVG instead of printing it. `-o` takes its file only as the next word, and a longer word that begins with `-o` is refused. `--out=FILE` works too. |
 | `-w`, `--width N` | Wrap lines at N characters. The default is 20, or more for long phrases. A newline in a phrase always starts a new line. |
 | `--hold TIME` | How long each phrase rests, from `100ms` to `60s`. The default is `2s`. |
 | `--pen N` | How thick the strokes are, as a whole number from 3 to 18. The default is 9, and a capital is 70 high. From 14, the letters stand a little farther apart, and an accent may touch its own letter. |
 | `--capitals` | Draw every letter as a capital. Without it or `--puzzle`, `L` and `l` are different letters. |
 | `--puzzle` | Ignore case and marks, as puzzlers do, but keep the spelling. A letter changes case on its way, and a spare or missing mark fades in its place. A mark is anything but a letter or a digit. Accents still count. |
 | `--check` | Print a report instead of the picture. It needs two phrases or more, and can't be used with `-o`. |
+| `--` | Every word after it is a phrase. Put it after the options and before the phrases, if one of them begins with a dash. |
 
 `--check` compares each phrase with the next and, if there are three or more, the last with the
 first. It exits with 0 if all are anagrams, and otherwise with 3.
@@ -101,6 +103,7 @@ box with its accent, so with a bold pen those two can touch.
   browser.
 - Spaces, line breaks and centering, how long the frames of a change last, and that the command
   passes its phrases and options on.
+- That no file is written unless it was named after `-o` or with `--out`.
 - That the chosen letters really slide along their baselines, that the others hop with staggered
   starts and in the right colors, and that repeated letters take the shortest trips.
 - That any phrases that the font can draw get a picture, with every pen.

@@ -27,6 +27,7 @@ PenChoice is FromText {
 }
 
 // Animates each phrase rearranging into the next, and the last into the first, as a looping SVG.
+// Put -- before the phrases if one begins with a dash. Every word after -- is a phrase.
 data Options {
   phrases: Phrases,
   out: cli.File?,   // save the SVG here instead of printing it
@@ -65,7 +66,22 @@ fn print_check(phrases: [layout.Phrase]) -> u8 {
   if checked.are_all_anagrams { 0 } else { 3 }
 }
 
+// cli would read such a word as -o and a file's name, though it's as likely to be a phrase.
+fn word_joined_to_o() -> Text? {
+  for word in Env.args() {
+    if word == "--" { break }
+    if word.starts_with("-o") and word != "-o" { return copy Str(word) }
+  }
+
+  none
+}
+
 fn main() -> u8 {
+  if word_joined_to_o() is some(word) {
+    advice = "If it's a phrase, put -- before the phrases. To save a file, put a space after -o"
+    return report(2, "\"{word}\" isn't an option. {advice}")
+  }
+
   options = cli.read<Options>("letters") catch e { return cli.report(e) }
   texts = options.phrases.map(text => if options.capitals { unicode.upper(text) } else { text })
 

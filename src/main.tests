@@ -284,6 +284,12 @@ test "--help lists --pen" with scenarios {
   })
 }
 
+test "--help explains --" with scenarios {
+  with_tool(() => {
+    expect run_command("--help").stdout.contains("Put -- before the phrases")
+  })
+}
+
 fn digest_of(arguments: Str) -> Text {
   codec.hex(sha256.sha256(run_command(arguments).stdout)).first_bytes(16)
 }
