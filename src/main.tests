@@ -19,7 +19,11 @@ test "a character that can't be drawn is refused, and nothing is saved" with sce
     expect run_command("cat 猫 -o cat.svg")
       == CommandResult { exit_code: 2, stderr: "letters: phrase 2: the font has no 猫 (U+732B)\n" }
     expect read_file("cat.svg") is none
-    expect run_command("'a\tb'").stderr == "letters: phrase 1: the font has no U+0009\n"
+    expect run_command("'a\u{2009}b'").stderr == "letters: phrase 1: the font has no U+2009\n"
+    expect run_command("--check re\u{2011}sign singer") == CommandResult {
+      exit_code: 2,
+      stderr: "letters: phrase 1: the font has no \u{2011} (U+2011)\n",
+    }
   })
 }
 
@@ -134,6 +138,20 @@ test "the picture is the same however the accents were typed" (words: List<Word>
   with_tool(() => {
     arguments = "'{words.map(word => word.text).join(" ")}' {each("", "--capitals", "--width 9")}"
     expect drawing(unicode.nfd(arguments)) == drawing(arguments)
+  })
+}
+
+test "pasted text may have tabs, no-break spaces and Windows line endings" with scenarios {
+  with_tool(() => {
+    expect run_command("--check --capitals 'Clint\u{a0}Eastwood\r' 'Old\tWest\r\naction\u{202f}!'")
+      == CommandResult { exit_code: 3, stdout: "1 to 2: not an anagram\n  missing: !\n" }
+    expect run_command("'L\r\n\n'") == run_command("L")
+  })
+}
+
+test "a phrase with a newline after it rests in the middle" with scenarios {
+  with_tool(() => {
+    expect run_command("'LEMON\n' MELON") == run_command("LEMON MELON")
   })
 }
 
