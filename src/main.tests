@@ -155,6 +155,51 @@ test "a phrase with a newline after it rests in the middle" with scenarios {
   })
 }
 
+// A piece of pasted text, and how it would be typed. The lone CR has a letter after it, so that it
+// can't join the next piece's newline.
+table Piece      | pasted: Str | typed: Str {
+  word           | "tea"       | "tea"
+  space          | " "         | " "
+  tab            | "\t"        | " "
+  no_break       | "\u{a0}"    | " "
+  narrow         | "\u{202f}"  | " "
+  new_line       | "\n"        | "\n"
+  windows        | "\r\n"      | "\n"
+  lone_return    | "\ra"       | "\na"
+  return_windows | "\r\r\n"    | "\n\n"
+}
+
+type Pieces = List<Piece> where it.size <= 12
+
+test "pasted text gives just the picture and the report that it would if typed" (pieces: Pieces)
+    with scenarios {
+  with_tool(() => {
+    // The full stop keeps the pieces' newlines from being at the very end.
+    body = pieces.map(piece => piece.pasted).join("") + "."
+    plain = pieces.map(piece => piece.typed).join("") + "."
+    (ending, plain_ending) =
+      each(("", ""), ("\n", ""), ("\r", ""), ("\r\n\r\n", ""), ("\n\t\r", "\n "))
+    options = each("", "-w 3", "--check --puzzle")
+    typed = run_command("{options} '{plain}{plain_ending}' eat")
+    expect typed.stderr == ""
+    expect run_command("{options} '{body}{ending}' eat") == typed
+  })
+}
+
+test "newlines stay unless they're at the very end" with scenarios {
+  with_tool(() => {
+    text = each("\nL", "L\n\nL", "L\n ")
+    expect run_command("'{text}'").stdout == svg.render(film.shoot([layout.typeset(text, 20)], 2s))
+  })
+}
+
+test "line endings don't widen the lines" with scenarios {
+  with_tool(() => {
+    text = "a well-lit unfurnished"
+    expect run_command("'{text}{"\r\n".repeat(40)}'") == run_command("'{text}'")
+  })
+}
+
 test "--check prints a report, and exits with 3 unless all are anagrams" with scenarios {
   with_tool(() => {
     expect run_command("--check LEMON MELON") == CommandResult { stdout: "1 to 2: anagram (5)\n" }
