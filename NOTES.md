@@ -37,6 +37,8 @@
 - A hopper is red if it passes over the line that it lands in, and blue if it passes under that line,
   whichever way it set off.
 - An accented letter is the same letter whether it was typed as one character or as two.
+- Pasted text is made plain only once a word is known to be a phrase. So one that begins with a dash
+  and a tab or a no-break space needs `--`, though one with a dash and an ordinary space doesn't.
 - A phrase may be empty, so that everything drops out. A single phrase gives a still picture.
 - A viewer that doesn't animate shows the first phrase. The same input always gives the same SVG.
 - An accent replaces the dot of an i or a j, and the cedilla of ģ is a turned comma above it.

@@ -42,6 +42,9 @@ first. It exits with 0 if all are anagrams, and otherwise with 3.
 The number in brackets is how many characters count. Spare ones are those that the earlier phrase
 has over, which would drop out of the picture, and missing ones are those that would arrive.
 
+In a phrase, a tab or a no-break space (U+00A0 or U+202F) is one ordinary space. A carriage return,
+alone or with a newline after it, is one newline. Newlines at the very end are dropped.
+
 The font has printable ASCII and ‘ ’ “ ” – — …. It also has the letters A to Z, in either case, with
 one grave, acute, circumflex, tilde, macron, diaeresis, ring, caron or cedilla, if Unicode has that
 letter as a single character. Anything else, such as ż, ğ, ø or n̈, is refused with exit code 2, as is
@@ -103,6 +106,8 @@ box with its accent, so with a bold pen those two can touch.
   browser.
 - Spaces, line breaks and centering, how long the frames of a change last, and that the command
   passes its phrases and options on.
+- That pasted tabs, no-break spaces and line endings are read as spaces and newlines. The proofs start
+  from the phrase that this gives.
 - That no file is written unless it was named after `-o` or with `--out`.
 - That the chosen letters really slide along their baselines, that the others hop with staggered
   starts and in the right colors, and that repeated letters take the shortest trips.

@@ -58,6 +58,14 @@ spec fn without_spaces(chars: [Char]) -> [Char] { chars.filter(char => char != '
 
 spec fn spelling(letters: [Letter]) -> [Char] { letters.map(letter => letter.char) }
 
+// Pasted text as it would be typed: with ordinary spaces and newlines, and no newline at its end.
+pub fn plain(pasted: Str) -> Text {
+  var text = pasted.replace("\r\n", "\n").replace("\r", "\n")
+  for space in ["\t", "\u{a0}", "\u{202f}"] { text = text.replace(space, " ") }
+  while text.ends_with("\n") { _ = text.pop() }
+  text
+}
+
 // The lines move apart for a change, so a long phrase needs wide lines, or the picture is a tower.
 pub fn suitable_width(texts: [Text]) -> Int {
   longest = texts.map(text => unicode.nfc(text).char_count()).max() else 0

@@ -83,7 +83,9 @@ fn main() -> u8 {
   }
 
   options = cli.read<Options>("letters") catch e { return cli.report(e) }
-  texts = options.phrases.map(text => if options.capitals { unicode.upper(text) } else { text })
+  texts = options.phrases
+    .map(text => layout.plain(text))
+    .map(text => if options.capitals { unicode.upper(text) } else { text })
 
   // A report doesn't depend on where the lines break, and wide ones are slow to even out.
   width = if options.check { 1 } else { options.width else layout.suitable_width(texts) }
