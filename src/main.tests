@@ -311,6 +311,15 @@ test "the boldest pen draws the same O, in a picture that has room for it" with 
   })
 }
 
+test "at the boldest pen, the macrons of Rīga līdz are 5 higher than at 13" with scenarios {
+  with_tool(() => {
+    (pen, height) = each((13, 65), (18, 70))
+    expect run_command("--pen {pen} 'Rīga līdz' 'līdz\nRīga' -o riga.svg") == CommandResult {}
+    picture = read_file("riga.svg") else panic("nothing was saved")
+    expect picture.count("<path d=\"M0 -48L0 0M-13 -{height}L13 -{height}\"") == 2
+  })
+}
+
 test "--pen works with the other options" with scenarios {
   with_tool(() => {
     pen = each(3..=18)
