@@ -31,11 +31,15 @@ test "the font has just these characters, and no two of them are alike" {
   }
 }
 
-test "every pen draws the same strokes, and its ink is inside the box" {
+test "with every pen, the ink is inside the box, and only an accent above a letter can move" {
+  with_accent_above = accented_letters.filter(letters => not letters.starts_with("Ç")).join("")
   for char in alphabet() {
     for pen in 3..=18 {
       Glyph { segments, box } = drawn(char, pen)
-      expect segments == drawn(char).segments
+      if pen <= 13 or not with_accent_above.contains("{char}") {
+        expect segments == drawn(char).segments
+      }
+
       for point in segments.flat_map(segment => segment.points()) {
         room = [point.x - box.left, box.right - point.x, point.y - box.top, box.bottom - point.y]
         expect room.all(distance => 2 * distance > pen)
@@ -45,13 +49,13 @@ test "every pen draws the same strokes, and its ink is inside the box" {
 }
 
 // Returns the strokes of an accented letter's body, and those of its accent.
-fn body_and_accent(char: Char) -> (List<Segment>, List<Segment>) {
+fn body_and_accent(char: Char, pen: Pen = default_pen) -> (List<Segment>, List<Segment>) {
   base = unicode.nfd("{char}").char_list()[0]
   var body = drawn(base).segments
 
   // The dot of an i or a j is its last stroke, and an accent replaces it.
   if base is 'i' | 'j' { body.truncate(body.size - 2) }
-  segments = drawn(char).segments
+  segments = drawn(char, pen).segments
   expect segments.first_items(body.size) == body
   (body, segments[body.size..])
 }
@@ -74,6 +78,23 @@ test "an accented letter is its plain letter, with its own accent standing clear
       is_above = mark.bottom + default_pen < letter.top
       hangs_below = mark.top >= 0 and mark.bottom > letter.bottom + default_pen
       expect if letters.starts_with("Ç") { hangs_below } else { is_above }
+    }
+  }
+}
+
+// The height of the paper between the ink of a letter and that of the accent above it.
+fn paper_under_accent(char: Char, pen: Pen) -> Int {
+  (body, accent) = body_and_accent(char, pen)
+  extent(body).top - extent(accent).bottom - pen
+}
+
+test "with a bolder pen than 13, an accent above a letter is as clear of it, and keeps its shape" {
+  for char in accented_letters.filter(letters => not letters.starts_with("Ç")).join("").chars {
+    (_, usual) = body_and_accent(char)
+    for pen in 14..=18 {
+      expect (char, pen, paper_under_accent(char, pen)) == (char, pen, paper_under_accent(char, 13))
+      (_, accent) = body_and_accent(char, pen)
+      expect shape(accent) == shape(usual) and extent(accent).left == extent(usual).left
     }
   }
 }
