@@ -1,16 +1,14 @@
 # Notes
 
 ## Open questions
-- Should accents rise for a very bold pen? From `--pen 14` an accent may touch its own letter, and by
-  18 a ring has filled in and the two strokes of a double quote have run together. You asked for the
-  same strokes with every pen, so for now they stay where they are.
+None.
 
 ## Rules that must always hold
 1. Each resting phrase is spelled exactly as I gave it.
 2. No letter turns into a different one. With `--puzzle`, it only ever turns into its own other case.
 3. For a true anagram, nothing enters or leaves. With `--puzzle`, marks don't count, and may fade.
 4. Nothing that can be seen overlaps, in any frame, whichever shape a letter has, and with any pen.
-   A letter and its accent count as one thing.
+   A letter and its accent, raised or not, count as one thing.
 5. A longest common sequence stays on the baseline, and only the other letters hop.
 6. Any phrases that can be drawn get their animation, with every pen, even if the letters have to go
    one at a time.
@@ -51,3 +49,4 @@
   order. With `--puzzle` it lists capitals, except for ǰ, ẗ, ẘ and ẙ, which have none.
 - Pens up to 13 change nothing but the thickness. From 14, letters and lines stand a little farther
   apart, so that they can't touch. The picture is then larger, and the letters may take other routes.
+- The turned comma of ģ rises with a bold pen like any accent above. The dot of an i or a j doesn't.

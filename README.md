@@ -23,7 +23,7 @@ SVG has its own stroke letters and no script, so it plays in a browser or in an 
 | `-o`, `--out FILE` | Save the SVG instead of printing it. `-o` takes its file only as the next word, and a longer word that begins with `-o` is refused. `--out=FILE` works too. |
 | `-w`, `--width N` | Wrap lines at N characters. The default is 20, or more for long phrases. A newline in a phrase always starts a new line. |
 | `--hold TIME` | How long each phrase rests, from `100ms` to `60s`. The default is `2s`. |
-| `--pen N` | How thick the strokes are, as a whole number from 3 to 18. The default is 9, and a capital is 70 high. From 14, the letters stand a little farther apart, and an accent may touch its own letter. |
+| `--pen N` | How thick the strokes are, as a whole number from 3 to 18. The default is 9, and a capital is 70 high. From 14, the letters stand a little farther apart, and an accent above a letter rises one unit for each unit of pen over 13. Rings and double quotes may fill in. |
 | `--capitals` | Draw every letter as a capital. Without it or `--puzzle`, `L` and `l` are different letters. |
 | `--puzzle` | Ignore case and marks, as puzzlers do, but keep the spelling. A letter changes case on its way, and a spare or missing mark fades in its place. A mark is anything but a letter or a digit. Accents still count. |
 | `--check` | Print a report instead of the picture. It needs two phrases or more, and can't be used with `-o`. |
@@ -47,8 +47,9 @@ alone or with a newline after it, is one newline. Newlines at the very end are d
 
 The font has printable ASCII and ‘ ’ “ ” – — …. It also has the letters A to Z, in either case, with
 one grave, acute, circumflex, tilde, macron, diaeresis, ring, caron or cedilla, if Unicode has that
-letter as a single character. Anything else, such as ż, ğ, ø or n̈, is refused with exit code 2, as is
-a bad option. A failed save gives 1.
+letter as a single character. The caron of ď, ľ, ť and Ľ is a wedge on top, where printed Czech and
+Slovak have a mark like an apostrophe. Anything else, such as ż, ğ, ø or n̈, is refused with exit code
+2, as is a bad option. A failed save gives 1.
 
 A sentence takes under a second to plan, 400 characters about 6 s, and 1,600 about 90 s. Long phrases
 also play for longer: a change of 400 characters lasts over 20 s, and one of 1,600 about a minute.
@@ -79,19 +80,21 @@ with `--puzzle`, if they have the same capital.
   ignores.
 - The letters that are chosen to slide are a longest common sequence, line by line. So wrapping can
   leave fewer of them. A phrase with fewer lines is lined up where the most letters can slide.
-- Every pen has the same characters, with the same strokes.
+- Every pen has the same characters, with the same strokes, except that an accent above a letter
+  rises one unit for each unit of pen over 13. Which strokes are such an accent is only tested.
 - In every frame, each letter has a box around it, with room for its strokes at the chosen pen.
 
 **Checked whenever a picture is made:** the boxes of visible letters never overlap during a change.
 If they did, the program would stop before writing anything. It's proved that once the changes pass
 this check, those boxes don't overlap anywhere in the film, even between frames. A letter shares its
-box with its accent, so with a bold pen those two can touch.
+box with its accent.
 
 **Only tested:**
 - That each character looks like itself. The strokes are compared with src/specimen.txt, which anyone
   can read. Every accented letter that the font accepts is checked to be its plain letter and its
-  accent, and no two characters have the same strokes. No test judges how they read with a bold pen,
-  and at 18 an ī looks like a small T.
+  accent, and no two characters have the same strokes. No test judges how they read with a bold pen.
+- That each accent above a letter is as clear of it with a bolder pen as at 13. That's tried for the
+  whole font.
 - Which characters have the same capital, and which are marks. That's tried for the whole font.
 - How letters leave and arrive: they drop out or come down, while a puzzler's marks fade in place in
   plain ink.

@@ -13,6 +13,9 @@ const usual_margin = 7
 // From the top of a letter to the bottom of its accent.
 const accent_gap = 15
 
+// The boldest pen that leaves paper in that gap. A bolder one raises the accent by the difference.
+const boldest_for_gap = 13
+
 pub type Segment = move(Point) | line(Point) | curve(control: Point, end: Point)
 
 // The origin is on the baseline, near the letter's left edge.
@@ -43,23 +46,43 @@ spec fn has_room_for_pen(box: Rect, at: Point, pen: Pen) -> Bool {
   2 * min(min(at.x - box.left, box.right - at.x), min(at.y - box.top, box.bottom - at.y)) > pen
 }
 
-// Returns none for a character that the font doesn't have. The pen only affects the box.
+// Returns none for a character that the font doesn't have. The pen only affects the box, and the
+// height of an accent above a letter.
 pub fn glyph(char: Char, pen: Pen = default_pen) -> Glyph? {
   claim if result is some(drawn) { drawn.box.has_area() and drawn.holds_its_ink(pen) }
 
-  segments = strokes.of_letter(char).map(path => parse_path(path)) else try accented(char)
+  Drawing { body, accent_above } = try drawing(char)
+  lift = Point { x: 0, y: -max(0, pen - boldest_for_gap) }
+  Glyph(body + accent_above.map(segment => segment.placed(lift)), pen)
+}
+
+fn Glyph.new(take segments: List<Segment>, pen: Pen) -> Glyph {
+  claim result.box.has_area() and result.holds_its_ink(pen)
+
   Glyph { segments, box: extent(segments).grown(box_margin(pen)) }
 }
 
-// Every pen has the same characters, with the same strokes.
+// Every pen has the same characters, with the same strokes, except that an accent above a letter
+// rises one unit for each unit of pen over 13.
 claim every char: Char, pen: Pen {
   if glyph(char, pen) returns chosen {
-    if glyph(char) returns usual { chosen?.segments == usual?.segments }
+    if drawing(char) returns usual {
+      rise = Point { x: 0, y: -max(0, pen - 13) }
+      chosen?.segments
+        == usual.map(parts => parts.body + parts.accent_above.map(segment => segment.placed(rise)))
+    }
   }
 }
 
+// A character's strokes, whatever the pen. A cedilla that hangs below is part of the body.
+data Drawing { body: List<Segment>, accent_above: List<Segment> = [] }
+
+fn drawing(char: Char) -> Drawing? {
+  strokes.of_letter(char).map(path => Drawing { body: parse_path(path) }) else accented(char)
+}
+
 // Builds a letter such as é from its base and one mark.
-fn accented(char: Char) -> List<Segment>? {
+fn accented(char: Char) -> Drawing? {
   [base, mark] = unicode.nfd("{char}").char_list() else return none
   if base is not 'a'..='z' | 'A'..='Z' { return none }
   above = if char == 'ģ' { strokes.turned_comma } else { strokes.of_mark_above(mark) }
@@ -67,7 +90,13 @@ fn accented(char: Char) -> List<Segment>? {
   body = parse_path(dotless else try strokes.of_letter(base))
   Rect { left, top, right, .. } = extent(body)
   origin = Point { x: (left + right) / 2, y: if above is none { 0 } else { top - accent_gap } }
-  body + parse_path(above else try strokes.of_mark_below(mark), origin)
+  accent =
+    parse_path(above else try strokes.of_mark_below(mark)).map(segment => segment.placed(origin))
+  if above is none {
+    Drawing { body: body + accent }
+  } else {
+    Drawing { body, accent_above: accent }
+  }
 }
 
 // A curve never leaves the triangle of its three points, so this holds every stroke.
@@ -82,14 +111,22 @@ pub fn Segment.points(self) -> List<Point> {
   }
 }
 
-fn parse_path(path: Str, origin: Point = Point { x: 0, y: 0 }) -> List<Segment> {
+fn Segment.placed(self, at: Point) -> Segment {
+  match self {
+    :move(end) => :move(end.placed(at))
+    :line(end) => :line(end.placed(at))
+    :curve(control, end) => :curve(control.placed(at), end.placed(at))
+  }
+}
+
+fn parse_path(path: Str) -> List<Segment> {
   words = path.words().list()
   var segments = List<Segment>(), at = 0
   while at < words.size {
     segment: Segment = match words[at..] {
-      ["M", x, y, ..] => :move(parse_point(x, y, origin))
-      ["L", x, y, ..] => :line(parse_point(x, y, origin))
-      ["Q", cx, cy, x, y, ..] => :curve(parse_point(cx, cy, origin), parse_point(x, y, origin))
+      ["M", x, y, ..] => :move(parse_point(x, y))
+      ["L", x, y, ..] => :line(parse_point(x, y))
+      ["Q", cx, cy, x, y, ..] => :curve(parse_point(cx, cy), parse_point(x, y))
       else => panic("a glyph has an unknown command")
     }
 
@@ -101,8 +138,8 @@ fn parse_path(path: Str, origin: Point = Point { x: 0, y: 0 }) -> List<Segment> 
 }
 
 // The table's y grows upward, and a picture's grows downward.
-fn parse_point(x: Str, height: Str, origin: Point) -> Point {
-  Point { x: origin.x + parse_number(x), y: origin.y - parse_number(height) }
+fn parse_point(x: Str, height: Str) -> Point {
+  Point { x: parse_number(x), y: -parse_number(height) }
 }
 
 fn parse_number(word: Str) -> Int { word.to_int() else panic("a glyph has a bad number") }

@@ -5,6 +5,8 @@ pub data Point { x: Int, y: Int }
 // The distance along the axes, which is how letters travel.
 pub fn Point.distance(self, other: Point) -> Int { (other.x - @x).abs() + (other.y - @y).abs() }
 
+pub fn Point.placed(self, at: Point) -> Point { Point { x: @x + at.x, y: @y + at.y } }
+
 pub data Rect { left: Int, top: Int, right: Int, bottom: Int }
 
 // Returns the smallest rectangle that holds all the points, or none if there aren't any.

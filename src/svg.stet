@@ -1,7 +1,7 @@
 // Writes a film as an SVG that animates itself, with no script.
 import markup
 import ./film { Film, Key }
-import ./font
+import ./font { Pen }
 import ./scene { Errand, Tint }
 
 const padding = 40
@@ -21,7 +21,7 @@ table color_of(errand: Errand) -> Color {
 // A viewer that doesn't animate shows the first phrase.
 pub fn render(shot: Film) -> Text {
   view = shot.extent().grown(padding)
-  letters = shot.lives.map(life => letter(shot.keys(life), shot.length())).join("")
+  letters = shot.lives.map(life => letter(shot.keys(life), shot.length(), shot.pen)).join("")
 
   // The title is the only part that holds the user's text, and so the only one that needs escaping.
   title: Html = "<title>{shot.title}</title>"
@@ -36,8 +36,8 @@ pub fn render(shot: Film) -> Text {
     """
 }
 
-fn letter(keys: [Key], length: Duration) -> Text {
-  shapes = Timeline(turning_points(keys), length, key => path_data(key.pose.shape.char))
+fn letter(keys: [Key], length: Duration, pen: Pen) -> Text {
+  shapes = Timeline(turning_points(keys), length, key => path_data(key.pose.shape.char, pen))
   places = Timeline(keys, length, key => "{key.pose.at.x} {key.pose.at.y}")
   opacities = Timeline(keys, length, key => fraction(key.pose.opacity, 100, 2))
   colors = Timeline(keys, length, key => hex(tinted(key.pose.tint)))
@@ -107,8 +107,8 @@ fn fraction(part: Int, whole: Int, places: Int) -> Text {
   (F64(part) / F64(whole)).to_fixed(places).without_trailing_zeros()
 }
 
-fn path_data(char: Char) -> Text {
-  glyph = font.glyph(char) else panic("a letter that was typeset has no glyph")
+fn path_data(char: Char, pen: Pen) -> Text {
+  glyph = font.glyph(char, pen) else panic("a letter that was typeset has no glyph")
   glyph.segments
     .map(segment => match segment {
       :move(end) => "M{end.x} {end.y}"

@@ -1,6 +1,5 @@
 // These tests play the SVG's text back as a viewer would, and look at what's on the screen.
 import ./counting { Counting }
-import ./font { Pen }
 import ./geometry { Point }
 import ./layout
 import ./samples { PuzzleKeys, puzzle_text, typed }
@@ -85,11 +84,12 @@ fn Sprite.look(self, time: F64) -> Look {
 }
 
 fn Viewer.new(picture: Str, alphabet: Str) -> Viewer {
+  pen = Pen.of(attribute(picture, "stroke-width").to_int() else 0) else panic("bad pen")
   shapes = Map.of(
     alphabet.char_list().filter(char => not char.is_space()),
-    char => (path_data(char), char),
+    char => (path_data(char, pen), char),
   )
-  radius = numbers(attribute(picture, "stroke-width"))[0] / 2.0
+  radius = F64(pen) / 2.0
   var sprites = List<Sprite>()
   for element in picture.split_text("<path").list()[1..] {
     sprites.push(Sprite {
@@ -263,6 +263,10 @@ test "letters that pass closely stay apart with every pen" {
   _ = watch(["THE MORSE CODE", "HERE COME DOTS"], pen: each(3..=18))
 }
 
+test "raised accents stay clear of the line above, and of letters that pass over them" {
+  _ = watch(["gjy Çp\nÅÎÑ ģī", "ÑÎÅ īģ\npÇ yjg"], pen: each(13..=18))
+}
+
 test "long phrases on several lines" {
   _ = watch([
     "That's one small step for a man, one giant leap for mankind. Neil Armstrong",
@@ -278,8 +282,8 @@ test "a letter takes a new shape in one step, at the time of its key" {
     Key { time, pose: scene.Pose { shape, at: Point { x: 0, y: 0 }, opacity: 100 } }
   })
 
-  (capital, small) = (path_data('L'), path_data('l'))
-  expect letter(keys, 5s) == """
+  (capital, small) = (path_data('L', 9), path_data('l', 9))
+  expect letter(keys, 5s, 9) == """
     <path d="{capital}" transform="translate(0 0)" opacity="1">
     <animate attributeName="d" calcMode="discrete" dur="5s" repeatCount="indefinite" keyTimes="0;0.4;0.8;1" values="{capital};{small};{capital};{capital}"/>
     </path>
