@@ -267,6 +267,18 @@ test "raised accents stay clear of the line above, and of letters that pass over
   _ = watch(["gjy Çp\nÅÎÑ ģī", "ÑÎÅ īģ\npÇ yjg"], pen: each(13..=18))
 }
 
+test "a line that's already right stays, and the one that would have to slide drops out" {
+  sprites = watch(["ALONE\nA LONE", "ALONE"]).sprites
+  expect sprites.size == 15
+  for sprite in sprites[..5] {
+    expect sprite.opacity.values.all(value => value[0] == 1.0)
+    expect sprite.place.values.all(at => at[0] == sprite.place.values[0][0])
+  }
+
+  for sprite in sprites[5..10] { expect sprite.opacity.values.last() == [0.0] }
+  for sprite in sprites[10..] { expect sprite.opacity.values.first() == [0.0] }
+}
+
 test "long phrases on several lines" {
   _ = watch([
     "That's one small step for a man, one giant leap for mankind. Neil Armstrong",
