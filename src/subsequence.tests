@@ -77,18 +77,46 @@ fn phrase_of(lines: Lines) -> Phrase {
   phrase(lines.map(keys => typed(keys).replace("\n", "A")).join("\n"))
 }
 
-test "the lines line up where most letters stay, and those slide least" (a: Lines, b: Lines) {
+// No way of lining them up keeps more letters, or as many that slide less, or is as good and nearer
+// the middle.
+fn expect_the_best_line_up(a: Lines, b: Lines) {
   (before, after) = (phrase_of(a), phrase_of(b))
   Kept { line_shift, pairs } = keep(before, after)
+  chosen = (
+    pairs.size,
+    -pairs.sum(pair => (pair.from.x - pair.to.x).abs()),
+    -(2 * line_shift + a.size - b.size).abs(),
+  )
   for shift in -3..=3 {
     lines = List.filled_by(a.size, line => line).filter(line => 0 <= line + shift < b.size)
     if lines.size < min(a.size, b.size) { continue }
     bests = lines.map(line => best_by_trying_all(before.line(line), after.line(line + shift)))
-    most = bests.sum(best => best.0)
-    expect most <= pairs.size
-    if shift == line_shift {
-      expect most == pairs.size
-      expect pairs.sum(pair => (pair.from.x - pair.to.x).abs()) == -bests.sum(best => best.1)
+    option =
+      (bests.sum(best => best.0), bests.sum(best => best.1), -(2 * shift + a.size - b.size).abs())
+    expect option <= chosen
+    if shift == line_shift { expect option == chosen }
+  }
+}
+
+test "the lines line up where most letters stay, and those slide least" (a: Lines, b: Lines) {
+  expect_the_best_line_up(a, b)
+}
+
+// These lines differ in their spaces, so most ways to line them up keep as many letters.
+test "of the ways that keep most letters, the one that slides least in total wins" {
+  lines: List<Line> = [
+    [:wide, :capital],
+    [:wide, :space, :capital],
+    [:wide, :space, :space, :space, :capital],
+    [:capital],
+  ]
+  short: Lines = if each(false, true) { [each(lines)] } else { [each(lines), each(lines)] }
+  for first in lines {
+    for second in lines {
+      for third in lines {
+        expect_the_best_line_up(short, [first, second, third])
+        expect_the_best_line_up([first, second, third], short)
+      }
     }
   }
 }
