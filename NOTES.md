@@ -25,7 +25,8 @@ None.
 - Lines are centered, and wrapped to even lengths. A word is never split, even if it's too long.
 - Spaces between words are kept, however many there are. Those at the ends of a line aren't drawn.
 - Several lines move apart to make lanes for a change, and close up again afterward.
-- If the phrases differ in their number of lines, the shorter one lines up where most letters stay.
+- If the phrases differ in their number of lines, the shorter one lines up where most letters stay,
+  then where those slide least in total, and then nearest the middle.
 - The longest common sequence is chosen line by line, so wrapping can leave fewer letters sliding.
 - Kept marks may pass each other as they slide, as a comma does under an apostrophe.
 - Of several longest sequences, the one that slides least is kept. The other repeated letters take

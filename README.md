@@ -112,6 +112,7 @@ box with its accent.
 - That pasted tabs, no-break spaces and line endings are read as spaces and newlines. The proofs start
   from the phrase that this gives.
 - That no file is written unless it was named after `-o` or with `--out`.
+- That of the longest sequences, and the ways to line them up, the one that slides least is chosen.
 - That the chosen letters really slide along their baselines, that the others hop with staggered
   starts and in the right colors, and that repeated letters take the shortest trips.
 - That any phrases that the font can draw get a picture, with every pen.

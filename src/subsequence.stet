@@ -33,7 +33,8 @@ pub spec fn Kept.can_stay(self, before: Phrase, after: Phrase) -> Bool {
     and every pair in @pairs { pair.to.line == pair.from.line + @line_shift }
 }
 
-// The phrase with fewer lines goes where the most letters stay, and on a tie, nearest the middle.
+// The phrase with fewer lines goes where the most letters stay. On a tie, it goes where they slide
+// least, and then nearest the middle.
 pub fn keep(before: Phrase, after: Phrase) -> Kept {
   claim result.can_stay(before, after)
   claim every other: Kept {
@@ -52,8 +53,9 @@ pub fn keep(before: Phrase, after: Phrase) -> Kept {
     options.push(Kept { line_shift, pairs: keep_in_each_line(before, after, line_shift) })
   }
 
-  best = options.min_by(kept => (-kept.pairs.size, (2 * kept.line_shift - extra_lines).abs()))
-    else panic("a shift of 0 is always tried")
+  best = options.min_by(
+    kept => (-kept.pairs.size, kept.slide(), (2 * kept.line_shift - extra_lines).abs())
+  ) else panic("a shift of 0 is always tried")
   prove every other: Kept {
     if other.can_stay(before, after) { other.pairs.size <= best.pairs.size }
   } by {
@@ -63,6 +65,9 @@ pub fn keep(before: Phrase, after: Phrase) -> Kept {
 
   best
 }
+
+// How far the letters slide in total.
+fn Kept.slide(self) -> Int { @pairs.sum(pair => (pair.to.x - pair.from.x).abs()) }
 
 fn keep_in_each_line(before: Phrase, after: Phrase, line_shift: Int) -> List<Pair> {
   claim is_common_sequence(result, before.letters, after.letters)
