@@ -392,3 +392,20 @@ test "a puzzler's pictures are as they were" with scenarios {
     expect digest_of("--puzzle {each("", "--pen 9")} {arguments}") == digest
   })
 }
+
+// Here nearly every letter changes lines, and some get stuck and have to go by the margin.
+test "phrases of up to 100 characters get the picture that they always have" with scenarios {
+  set_time_limit(120s)
+  with_tool(() => {
+    (a, b) = ("aaaa ".repeat(10), "bbbb ".repeat(10))
+    expect digest_of("'{a}{b}' '{b}{a}'") == "6cfbae18e75feb6e"
+  })
+}
+
+test "an accent or a line ending doesn't take a phrase past 100 characters" with scenarios {
+  with_tool(() => {
+    (a, b) = ("é é é".pad_end(50), "W W W".pad_end(50))
+    expect drawing(unicode.nfd("-w 1 '{a}{b}\r\n' '{b}{a}'"))
+      == drawing("-w 1 'é é é W W W' 'W W W é é é'")
+  })
+}

@@ -43,12 +43,25 @@ trade() {
   test "$(grep -c '^<path ' out.svg)" -eq "$(printf '%s' "$first" | tr -d ' \n' | wc -c)"
 }
 
+# Short and long words, narrow and wide letters, and lines that wrap or are broken by hand.
+time_a_shuffle 120
+trade 12 'aaaa ' 'bbbb ' 32
+trade 20 'ha ' 'no ' 29
+trade 6 'TICK TOCK\n' 'hush now\n' 31
+
 time_a_shuffle 200
 trade 20 'aaaa ' 'bbbb ' 51
+trade 14 'mmmmmm ' 'iiiiii ' 37
+trade 25 'yes ' 'NO! ' 46
 
 time_a_shuffle 250
 trade 25 'aaaa ' 'bbbb ' 72
+trade 32 'yes ' 'NO! ' 86
 
 time_a_shuffle 400
 trade 33 'Lemon ' 'Fruit ' 104
+trade 40 'aaaa ' 'bbbb ' 175
+trade 100 'a ' 'b ' 101
 trade 21 'TICK TOCK\n' 'hush now\n' 96
+trade 13 'she loves me\n' 'SHE LOVES ME NOT\n' 105
+trade 100 'a\n' 'b\n' 57
