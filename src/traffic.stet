@@ -7,6 +7,10 @@ import ./motion { Track }
 pub const forever = 1 << 40
 const cell_size = 128
 
+// A route is looked at in passes, each of which takes every eighth step from its end, at one
+// offset.
+const sampling_order = [0, 4, 2, 6, 1, 5, 3, 7]
+
 // From one step to another, including both.
 pub data Span { first: Int, last: Int }
 
@@ -77,57 +81,74 @@ pub fn Traffic.first_free_start(
   turn: Int,
   window: Window,
 ) -> Int? {
-  var start = window.since, latest = min(window.latest, forever / 2)
+  var starts = Starts { first: window.since, last: min(window.latest, forever / 2) }
   if who.presence.is_there_before {
-    for busy in @busy_times(who, moving(who.first_box, points[0], points[0])) {
-      if busy.last >= window.since { latest = min(latest, busy.first) }
+    waiting = moving(who.first_box, points[0], points[0])
+    for busy in @busy_times(who, waiting, Span { first: window.since, last: forever }) {
+      starts.rule_out(Span { first: busy.first + 1, last: forever })
     }
   }
 
   steps = points.size - 1
-  for busy in @busy_times(who, moving(who.last_box, points[steps], points[steps])) {
-    start = max(start, busy.last + 1 - steps)
+  staying = moving(who.last_box, points[steps], points[steps])
+  for busy in @busy_times(who, staying, Span { first: starts.first + steps, last: forever }) {
+    starts.rule_out(Span { first: 0, last: busy.last - steps })
   }
 
-  // Most routes are hopeless, and moving `start` on at once usually shows that within a few steps.
-  var blocked = copy window.avoiding
-  for step in 0..steps {
-    if start > latest { return none }
-    box = if step < turn { who.first_box } else { who.last_box }
-    for busy in @busy_times(who, moving(box, points[step], points[step + 1])) {
-      span = Span { first: busy.first - step, last: busy.last - step }
-      if span.first <= start {
-        start = max(start, span.last + 1)
-      } else if span.first <= latest {
-        blocked.push(span)
+  for span in window.avoiding { starts.rule_out(span) }
+
+  // Most routes are hopeless, and a few steps from all along the way usually show that.
+  for offset in sampling_order {
+    for back in offset..steps by sampling_order.size {
+      if starts.is_empty() { return none }
+      step = steps - 1 - back
+      box = if step < turn { who.first_box } else { who.last_box }
+      during = Span { first: starts.first + step, last: starts.last + step }
+      for busy in @busy_times(who, moving(box, points[step], points[step + 1]), during) {
+        starts.rule_out(Span { first: busy.first - step, last: busy.last - step })
       }
     }
   }
 
-  blocked.sort_by_int(span => span.first)
-  for span in blocked {
-    if span.first <= start { start = max(start, span.last + 1) }
-  }
+  if starts.is_empty() { none } else { starts.first }
+}
 
-  if start <= latest { start } else { none }
+// The ticks at which a move could still start: `first`, `last`, and those between that aren't out.
+data Starts { first: Int, last: Int, is_out: List<Bool> = [] }
+
+fn Starts.is_empty(self) -> Bool { @first > @last }
+
+fn Starts.rule_out(edit self, span: Span) {
+  if span.last < @first or span.first > @last { return }
+  if span.last >= @last {
+    @last = span.first - 1
+    while @is_out.get(@last) == true { @last -= 1 }
+  } else if span.first <= @first {
+    @first = span.last + 1
+    while @is_out.get(@first) == true { @first += 1 }
+  } else {
+    @is_out.grow_to(span.last + 1, false)
+    @is_out[span.first..span.last + 1].fill(true)
+  }
 }
 
 // Whether the way is clear from the track's start to its end. It doesn't look before or after.
 pub fn Traffic.is_clear(self, who: Traveler, track: Track) -> Bool {
   for step in track.start..track.end() {
-    times = @busy_times(who, who.sweep(track, step))
-    if times.any(busy => busy.first <= step <= busy.last) { return false }
+    times = @busy_times(who, who.sweep(track, step), Span { first: step, last: step })
+    if not times.is_empty() { return false }
   }
 
   true
 }
 
-// The times at which this one step would meet another letter.
-fn Traffic.busy_times(self, who: Traveler, sweep: Sweep) -> List<Span> {
+// The times at which this one step would meet another letter. Each is at least partly `during`.
+fn Traffic.busy_times(self, who: Traveler, sweep: Sweep, during: Span) -> List<Span> {
   var times = List<Span>()
   for cell in cells_under(sweep) {
     bookings = @bookings.get(cell) else continue
     for booking in bookings {
+      if booking.when.last < during.first or booking.when.first > during.last { continue }
       if booking.id != who.id and not geometry.stay_apart(sweep, booking.sweep) {
         times.push(booking.when)
       }

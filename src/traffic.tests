@@ -79,3 +79,29 @@ test "a letter that shrinks while it waits makes room from that tick on" {
   points = points_of([(1, 0), (1, 0)])
   expect traffic.first_free_start(square(0, :arriving), points, 1, Window {}) == 5
 }
+
+type Start = Int where 0 <= it <= 20
+
+test "the starts that are left begin at the first tick that no span has" (
+  first: Start,
+  last: Start,
+  spans: List<(Start, Tick)>,
+) {
+  var starts = Starts { first, last }, left = List.filled_by(21, tick => tick)
+  left.retain(tick => first <= tick <= last)
+  for (from, length) in spans {
+    starts.rule_out(Span { first: from, last: from + length })
+    left.retain(tick => not (from <= tick <= from + length))
+    expect starts.is_empty() == left.is_empty()
+    expect left.is_empty() or (left.first() == starts.first and left.last() == starts.last)
+  }
+}
+
+test "a letter in the way is found at any step of a long route" {
+  points = List.filled_by(21, at => Point { x: 200 * at, y: 0 })
+  step = each(0..20)
+  var traffic = Traffic()
+  between = Point { x: 200 * step + 100, y: 0 }
+  traffic.book(square(1, :leaving), Track { start: 30, points: [between] })
+  expect traffic.first_free_start(square(0), points, 1, Window {}) == 30 - step
+}
