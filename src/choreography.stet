@@ -35,7 +35,7 @@ data Role { from: Letter?, to: Letter? }
 // One letter's share of the change. Its first and last shapes differ if it changes case.
 data Part { who: Traveler, first: Shape, last: Shape, role: Role, track: Track }
 
-type Plan { stage: Stage, traffic: Traffic, parts: List<Part> }
+type Plan { stage: Stage, search: Search, traffic: Traffic, parts: List<Part> }
   claim every id, part in @parts { part.who.id == id and part.suits_its_role() }
 
 spec fn Role.is_in(self, matched: Matching) -> Bool {
@@ -145,6 +145,7 @@ fn Plan.new(before: Phrase, after: Phrase, kept: Kept, matched: Matching, lane: 
     or (matched.spare + matched.missing).any(letter => letter.is_counted)
   Plan {
     stage: Stage(before, after, kept.line_shift, lane, needs_lanes),
+    search: choose_search(before, after),
     traffic: Traffic(),
     parts: [],
   }

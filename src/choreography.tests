@@ -118,6 +118,33 @@ fn send_all_by_the_margin(before: Phrase, after: Phrase) {
   expect showing(played, played.last_tick) == at_rest(after, lane)
 }
 
+// A search is chosen by the phrases' length, but each has to work for any.
+test "every search gets each hopper home, by way of a lane" (
+  a: PuzzleKeys,
+  b: PuzzleKeys,
+  pen: Pen,
+  search: Search,
+) {
+  before = layout.typeset(puzzle_text(a + b), 20, :puzzle, pen)
+  after = layout.typeset(other_case(puzzle_text(b + a)), 20, :puzzle, pen)
+  lane = stage.lane_height([before, after])
+  kept = subsequence.keep(before, after)
+  matched = matching.match_letters(before, after, kept)
+  var plan = Plan(before, after, kept, matched, lane)
+  plan.search = search
+  hoppers = plan.clear_and_slide(kept, matched)
+  plan.route(hoppers)
+  played = plan.perform(before, after)
+  expect showing(played, played.last_tick) == at_rest(after, lane)
+  expect hoppers.all(id => played.actors[id].poses.any(pose => pose.tint is not none))
+}
+
+fn search_for(first: Str, second: Str) -> Search { choose_search(phrase(first), phrase(second)) }
+
+expect search_for("a".repeat(100), "e\u{301}".repeat(100)) is :short
+expect search_for("a".repeat(101), "") is :long
+expect search_for("", "a ".repeat(51)) is :long
+
 test "no two hoppers start together" (keys: Keys) {
   text = typed(keys).replace("\n", "").first_bytes(20).text()
   starts = play(text, text.char_list().reversed().map(char => "{char}").join("")).actors

@@ -2,7 +2,7 @@
 part of choreography
 
 // From a wide arc to a tight turn, as percentages. A wide one needs more room.
-const roundings = [80, 60, 40]
+const usual_roundings = [80, 60, 40]
 
 // The first round has to steer around perches that turn out not to be needed, so later ones improve
 // it.
@@ -11,25 +11,51 @@ const round_count = 3
 // How many ticks later a letter would land, to spend one tick less in flight.
 const moving_cost = 2
 
+// How a change looks for routes.
+type Search = short | long
+
+// Up to this many characters, a search that never gives up is quick enough.
+const longest_short_phrase = 100
+
+fn choose_search(before: Phrase, after: Phrase) -> Search {
+  length = max(layout.length(before.text), layout.length(after.text))
+  if length <= longest_short_phrase { :short } else { :long }
+}
+
 fn Plan.route(edit self, hoppers: [Int]) {
   claim @stage == old @stage and @roles() == (old self).roles()
 
+  // A letter that has no route yet may get one when others have left their perches.
   var waiting = hoppers.sorted_by(id => @parts[id].track.at(0).distance(@target(id)))
-  while not waiting.is_empty() {
-    // A letter that has no route yet may get one when others have left their perches.
-    count = waiting.size
-    var stuck = List<Int>()
-    for id in waiting {
-      if not @improve(id, hoppers) { stuck.push(id) }
+  if @search is :short {
+    while not waiting.is_empty() {
+      count = waiting.size
+      waiting = @try_each(waiting, hoppers)
+      if waiting.size == count { @send_by_the_margin(waiting.remove(0)) }
     }
-
-    waiting = stuck
-    if waiting.size == count { @send_by_the_margin(waiting.remove(0)) }
+  } else {
+    // Dozens may be stuck for good, so each gets just two tries, and then one with square corners.
+    for _ in 0..2 { waiting = @try_each(waiting, hoppers) }
+    for id in waiting {
+      if not @improve(id, hoppers, [0]) { @send_by_the_margin(id) }
+    }
   }
 
   for _ in 1..round_count {
-    for id in hoppers.sorted_by(id => @parts[id].track.end()) { _ = @improve(id, hoppers) }
+    _ = @try_each(hoppers.sorted_by(id => @parts[id].track.end()), hoppers)
   }
+}
+
+// Improves each of the `ids` in turn, and returns those that it couldn't.
+fn Plan.try_each(edit self, ids: [Int], hoppers: [Int]) -> List<Int> {
+  claim @stage == old @stage and @roles() == (old self).roles()
+
+  var stuck = List<Int>()
+  for id in ids {
+    if not @improve(id, hoppers, usual_roundings) { stuck.push(id) }
+  }
+
+  stuck
 }
 
 fn Plan.send_by_the_margin(edit self, id: Int) {
@@ -42,7 +68,7 @@ fn Plan.send_by_the_margin(edit self, id: Int) {
 }
 
 // Gives the hopper the best track that's free. Returns false if none is better than the one it has.
-fn Plan.improve(edit self, id: Int, hoppers: [Int]) -> Bool {
+fn Plan.improve(edit self, id: Int, hoppers: [Int], roundings: [Int]) -> Bool {
   claim @stage == old @stage and @roles() == (old self).roles()
 
   Part { who, track: current, .. } = @parts[id]

@@ -66,9 +66,12 @@ pub fn plain(pasted: Str) -> Text {
   text
 }
 
+// In characters, of which a letter and its accent are one.
+pub fn length(text: Str) -> Int { unicode.nfc(text).char_count() }
+
 // The lines move apart for a change, so a long phrase needs wide lines, or the picture is a tower.
 pub fn suitable_width(texts: [Text]) -> Int {
-  longest = texts.map(text => unicode.nfc(text).char_count()).max() else 0
+  longest = texts.map(text => length(text)).max() else 0
   max(20, (14 * longest).isqrt())
 }
 
