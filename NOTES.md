@@ -1,7 +1,9 @@
 # Notes
 
 ## Open questions
-None.
+- May the routes of shorter phrases change too? Blocks of repeated words of up to 100 characters keep
+  their pictures exactly, and so can take three or four times as long as a shuffled paragraph, though
+  that's under 2 s. Only longer ones keep to the twice that you asked for.
 
 ## Rules that must always hold
 1. Each resting phrase is spelled exactly as I gave it.
@@ -15,8 +17,8 @@ None.
 7. The picture goes through all my phrases in order, and back to the first without a jump.
 8. The report and the picture agree. With the same options, what's reported as spare or missing is
    exactly what drops out or arrives.
-9. Without `--puzzle` and `--check`, every picture is as it was before they were added. Without
-   `--pen`, or with `--pen 9`, every picture and report is as it was before that was added.
+9. `--puzzle`, `--check` and `--pen` change nothing unless they're given, and `--pen 9` changes
+   nothing. Every picture and report stays exactly as it is, unless I ask for a change to it.
 10. Every stroke in every frame is exactly as thick as I asked.
 11. No file is written unless I named it, as a word of its own after `-o`, or with `--out`.
 
@@ -33,6 +35,9 @@ None.
   the trips that are shortest together, by the sum of their squares. Going to the next line counts as
   about six capitals' width.
 - A hopper whose route isn't free yet may wait in the lane next to its place.
+- To or from a phrase of over 100 characters, a hopper that's hemmed in may turn square corners. If
+  most letters change lines, all take tight turns, and some go farther out into the margins, so the
+  picture is a little wider. The characters are counted as they're drawn, with spaces and newlines.
 - A hopper is red if it passes over the line that it lands in, and blue if it passes under that line,
   whichever way it set off.
 - An accented letter is the same letter whether it was typed as one character or as two.

@@ -145,7 +145,7 @@ fn Plan.new(before: Phrase, after: Phrase, kept: Kept, matched: Matching, lane: 
     or (matched.spare + matched.missing).any(letter => letter.is_counted)
   Plan {
     stage: Stage(before, after, kept.line_shift, lane, needs_lanes),
-    search: choose_search(before, after),
+    search: choose_search(before, after, kept.line_shift, matched.pairs),
     traffic: Traffic(),
     parts: [],
   }

@@ -139,11 +139,22 @@ test "every search gets each hopper home, by way of a lane" (
   expect hoppers.all(id => played.actors[id].poses.any(pose => pose.tint is not none))
 }
 
-fn search_for(first: Str, second: Str) -> Search { choose_search(phrase(first), phrase(second)) }
+fn search_for(first: Str, second: Str) -> Search {
+  (before, after) = (phrase(first), phrase(second))
+  kept = subsequence.keep(before, after)
+  Plan(before, after, kept, matching.match_letters(before, after, kept), 100).search
+}
 
 expect search_for("a".repeat(100), "e\u{301}".repeat(100)) is :short
 expect search_for("a".repeat(101), "") is :long
 expect search_for("", "a ".repeat(51)) is :long
+
+test "a long phrase is only a crowd if most of its letters change lines" {
+  (a, b) = ("aaaa ".repeat(12), "bbbb ".repeat(12))
+  expect search_for(a + b, b + a) is :crowded
+  expect search_for(a + b, "\n\n\n" + a + b) is :long
+  expect search_for(a[..50] + b[..50], b[..50] + a[..50]) is :short
+}
 
 test "no two hoppers start together" (keys: Keys) {
   text = typed(keys).replace("\n", "").first_bytes(20).text()

@@ -1,25 +1,42 @@
 // Chooses each hopper's route, and when it sets off.
 part of choreography
 
-// From a wide arc to a tight turn, as percentages. A wide one needs more room.
-const usual_roundings = [80, 60, 40]
-
-// The first round has to steer around perches that turn out not to be needed, so later ones improve
-// it.
-const round_count = 3
-
 // How many ticks later a letter would land, to spend one tick less in flight.
 const moving_cost = 2
 
 // How a change looks for routes.
-type Search = short | long
+//
+// The roundings go from a wide arc to a tight turn, as percentages. A wide one needs more room. The
+// first round has to steer around perches that turn out not to be needed, so later ones improve it.
+//
+// A crowd has more routes to find, and each takes longer, so it gets just one round of tight
+// turns. What holds it up is the queue in each margin, so a second way along both sides makes up
+// for that.
+table Search | roundings: List<Int> | round_count: Int | has_outer_margins: Bool {
+  short      | [80, 60, 40]         | 3                | false
+  long       | [80, 60, 40]         | 3                | false
+  crowded    | [40]                 | 1                | true
+}
 
 // Up to this many characters, a search that never gives up is quick enough.
 const longest_short_phrase = 100
 
-fn choose_search(before: Phrase, after: Phrase) -> Search {
-  length = max(layout.length(before.text), layout.length(after.text))
-  if length <= longest_short_phrase { :short } else { :long }
+// The lines that letters leave, cross or come to, for each 100 letters. A shuffled paragraph has
+// about 120, and two blocks that trade places have 200 or more.
+const crowded_traffic = 175
+
+fn choose_search(before: Phrase, after: Phrase, line_shift: Int, pairs: [Pair]) -> Search {
+  if max(layout.length(before.text), layout.length(after.text)) <= longest_short_phrase {
+    return :short
+  }
+
+  lines_met = pairs.sum(pair => {
+    lines_away = (pair.to.line - line_shift - pair.from.line).abs()
+    if lines_away == 0 { 0 } else { lines_away + 1 }
+  })
+
+  letter_count = max(before.letters.size, after.letters.size)
+  if 100 * lines_met > crowded_traffic * letter_count { :crowded } else { :long }
 }
 
 fn Plan.route(edit self, hoppers: [Int]) {
@@ -41,7 +58,7 @@ fn Plan.route(edit self, hoppers: [Int]) {
     }
   }
 
-  for _ in 1..round_count {
+  for _ in 1..@search.round_count {
     _ = @try_each(hoppers.sorted_by(id => @parts[id].track.end()), hoppers)
   }
 }
@@ -52,7 +69,7 @@ fn Plan.try_each(edit self, ids: [Int], hoppers: [Int]) -> List<Int> {
 
   var stuck = List<Int>()
   for id in ids {
-    if not @improve(id, hoppers, usual_roundings) { stuck.push(id) }
+    if not @improve(id, hoppers, @search.roundings) { stuck.push(id) }
   }
 
   stuck
@@ -76,7 +93,9 @@ fn Plan.improve(edit self, id: Int, hoppers: [Int], roundings: [Int]) -> Bool {
   has_route = current.at(current.end()) == target
   var best = Best { track: none, cost: if has_route { cost(current) } else { traffic.forever } }
   (taken, rises) = (@other_starts(id, hoppers), @free_rises(id))
-  for corners in routes.through_lanes(@stage, who.either_box(), source, target) {
+  options =
+    routes.through_lanes(@stage, who.either_box(), source, target, @search.has_outer_margins)
+  for corners in options {
     for rounding in roundings {
       points = motion.through(corners, rounding)
       if best.latest_start(points) < 0 { break }

@@ -6,13 +6,21 @@ import ./stage { Stage }
 const crossing_count = 8
 
 // Returns the corners of each route that leaves the source for a nearby lane, and comes to the
-// target from one. If those lanes differ, the route goes straight up or down between them.
-pub fn through_lanes(stage: Stage, box: Rect, source: Point, target: Point) -> List<List<Point>> {
+// target from one. If those lanes differ, the route goes straight up or down between them. An
+// outer margin is far enough beyond the usual one for two letters to pass.
+pub fn through_lanes(
+  stage: Stage,
+  box: Rect,
+  source: Point,
+  target: Point,
+  has_outer_margins: Bool,
+) -> List<List<Point>> {
   [left, right] = stage.margins(box)
-  crossings = List.filled_by(
+  var crossings = List.filled_by(
     crossing_count + 2,
     i => left + (right - left) * i / (crossing_count + 1),
   ) + [source.x, target.x]
+  if has_outer_margins { crossings.extend([left - stage.lane, right + stage.lane]) }
   nearby = [-1, 1, -2, 2]
   var routes = Set<List<Point>>()
   for exit in nearby.map(lanes => stage.below(source, lanes)) {

@@ -286,6 +286,11 @@ test "long phrases on several lines" {
   ])
 }
 
+test "a crowd of letters trades lines, and stays in the picture" {
+  (a, b) = ("ā  Wg     ".repeat(6), "Å  i,     ".repeat(6))
+  _ = watch([a + b, b + a], pen: each(9, 18))
+}
+
 test "a lone phrase is a still picture" { expect watch(["Just <this> & that"]).seconds == 0.0 }
 
 test "a letter takes a new shape in one step, at the time of its key" {

@@ -2,11 +2,11 @@
 # Trading two blocks of repeated words takes at most twice as long as a shuffled paragraph.
 set -eu
 
-paragraph="It was the best of times, it was the worst of times, it was the age of wisdom, it was the \
-age of foolishness, it was the epoch of belief, it was the epoch of incredulity, it was the season \
-of Light, it was the season of Darkness, it was the spring of hope, it was the winter of despair, \
-we had everything before us, we had nothing before us, we were all going direct to Heaven, we were \
-all going direct the other way"
+paragraph="Four score and seven years ago our fathers brought forth on this continent, a new nation, \
+conceived in Liberty, and dedicated to the proposition that all men are created equal. Now we are \
+engaged in a great civil war, testing whether that nation, or any nation so conceived and so \
+dedicated, can long endure. We are met on a great battle-field of that war. We have come to dedicate \
+a portion of that field, as a final resting place"
 
 # Saves out.svg, and prints the milliseconds of CPU that it took, which other work hardly affects.
 cpu_ms() {
