@@ -6,6 +6,10 @@ import ./geometry { Point, Rect, Sweep }
 
 pub const tick_time = 50ms
 
+// A scene is checked this many ticks at a time, since a letter meets few others in so short a
+// while.
+const stretch_ticks = 32
+
 // Between two ticks, a letter moves and fades at a steady rate, and keeps the shape that it had at
 // the first. `opacity` is a percentage.
 pub data Pose { shape: Shape, at: Point, opacity: Int, tint: Tint? = none }
@@ -109,28 +113,51 @@ pub fn Scene.checked(take actors: List<Actor>, last_tick: Size) -> Scene? {
   }
 
   if actors.any(actor => actor.poses.any(pose => pose.shape.box.is_empty())) { return none }
-  reaches = actors.map(actor => actor.reach(last_tick))
-  for i in 0..actors.size {
-    for j in 0..i {
-      // Most letters never come near each other, and needn't be compared tick by tick.
-      if reaches[i].is_apart_from(reaches[j]) {
-        proof far_apart(actors[i], actors[j], reaches[i], reaches[j], last_tick)
-      } else if not keep_apart(actors[i], actors[j], last_tick) {
-        return none
-      }
+  var done = 0
+  while done < last_tick {
+    invariant 0 <= done <= last_tick
+    invariant every i in 0..actors.size {
+      every j in 0..i { never_overlap(actors[i], actors[j], done) }
     }
+
+    next = min(done + stretch_ticks, last_tick)
+    if not all_keep_apart(actors, done, next) { return none }
+    done = next
   }
 
   Scene { actors, last_tick }
 }
 
-// A rectangle that the letter never leaves.
-fn Actor.reach(self, last_tick: Size) -> Rect {
-  require @poses.size > last_tick > 0
-  claim @stays_in(result, last_tick)
+fn all_keep_apart(actors: [Actor], first: Int, last: Int) -> Bool {
+  require 0 <= first < last, every actor in actors { actor.poses.size > last }
+  claim if result {
+    every i in 0..actors.size {
+      every j in 0..i { are_apart_during(actors[i], actors[j], first, last) }
+    }
+  }
 
-  var reach = @sweep(0).from
-  for tick in 0..last_tick {
+  reaches = actors.map(actor => actor.reach(first, last))
+  for i in 0..actors.size {
+    for j in 0..i {
+      // Most letters don't come near each other, and needn't be compared tick by tick.
+      if reaches[i].is_apart_from(reaches[j]) {
+        proof far_apart(actors[i], actors[j], reaches[i], reaches[j], first, last)
+      } else if not keep_apart(actors[i], actors[j], first, last) {
+        return false
+      }
+    }
+  }
+
+  true
+}
+
+// A rectangle that the letter doesn't leave between these ticks.
+fn Actor.reach(self, first: Int, last: Int) -> Rect {
+  require 0 <= first < last < @poses.size
+  claim @stays_in(result, first, last)
+
+  var reach = @sweep(first).from
+  for tick in first..last {
     Sweep { from, to } = @sweep(tick)
     reach = reach.joined(from).joined(to)
   }
@@ -138,11 +165,11 @@ fn Actor.reach(self, last_tick: Size) -> Rect {
   reach
 }
 
-fn keep_apart(a: Actor, b: Actor, last_tick: Size) -> Bool {
-  require a.poses.size > last_tick, b.poses.size > last_tick
-  claim if result { never_overlap(a, b, last_tick) }
+fn keep_apart(a: Actor, b: Actor, first: Int, last: Int) -> Bool {
+  require first >= 0, a.poses.size > last, b.poses.size > last
+  claim if result { are_apart_during(a, b, first, last) }
 
-  for tick in 0..last_tick {
+  for tick in first..last {
     if a.shows_after(tick)
         and b.shows_after(tick)
         and not geometry.stay_apart(a.sweep(tick), b.sweep(tick)) {

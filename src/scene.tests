@@ -28,6 +28,13 @@ test "a letter may not overlap another, jump through it or cut its corner" {
   expect not can_pass_origin([(-10, 0, 100), (0, -10, 100)])
 }
 
+test "an overlap is found at any tick of a long scene" {
+  tick = each(0..=2 * stretch_ticks + 1)
+  expect not can_pass_origin(
+    List.filled_by(2 * stretch_ticks + 2, at => (if at == tick { 9 } else { 20 }, 0, 100))
+  )
+}
+
 test "a letter counts until it has faded completely" {
   expect can_pass_origin([(0, 0, 0), (0, 20, 0), (0, 20, 100)])
   expect not can_pass_origin([(0, 20, 1), (0, 0, 0)])

@@ -39,8 +39,14 @@ spec fn Step.stays_in(self, area: Rect) -> Bool {
   holds(area, @box, @from.at) and holds(area, @box, @to.at)
 }
 
-spec fn Actor.stays_in(self, area: Rect, last_tick: Int) -> Bool {
-  last_tick < @poses.size and every tick in 0..last_tick { @step(tick).stays_in(area) }
+spec fn Actor.stays_in(self, area: Rect, first: Int, last: Int) -> Bool {
+  first >= 0 and last < @poses.size and every tick in first..last { @step(tick).stays_in(area) }
+}
+
+spec fn are_apart_during(a: Actor, b: Actor, first: Int, last: Int) -> Bool {
+  first >= 0
+    and last < min(a.poses.size, b.poses.size)
+    and every tick in first..last { never_meet(a.step(tick), b.step(tick)) }
 }
 
 proof fn steps_far_apart(a: Step, b: Step, a_area: Rect, b_area: Rect) {
@@ -48,11 +54,13 @@ proof fn steps_far_apart(a: Step, b: Step, a_area: Rect, b_area: Rect) {
   claim never_meet(a, b)
 }
 
-proof fn far_apart(a: Actor, b: Actor, a_area: Rect, b_area: Rect, last_tick: Int) {
-  require a.stays_in(a_area, last_tick), b.stays_in(b_area, last_tick), a_area.is_apart_from(b_area)
-  claim never_overlap(a, b, last_tick)
+proof fn far_apart(a: Actor, b: Actor, a_area: Rect, b_area: Rect, first: Int, last: Int) {
+  require a.stays_in(a_area, first, last),
+    b.stays_in(b_area, first, last),
+    a_area.is_apart_from(b_area)
+  claim are_apart_during(a, b, first, last)
 
-  prove every tick in 0..last_tick { never_meet(a.step(tick), b.step(tick)) } by {
+  prove every tick in first..last { never_meet(a.step(tick), b.step(tick)) } by {
     steps_far_apart(a.step(tick), b.step(tick), a_area, b_area)
   }
 }
