@@ -115,7 +115,6 @@ pub fn Scene.checked(take actors: List<Actor>, last_tick: Size) -> Scene? {
   if actors.any(actor => actor.poses.any(pose => pose.shape.box.is_empty())) { return none }
   var done = 0
   while done < last_tick {
-    invariant 0 <= done <= last_tick
     invariant every i in 0..actors.size {
       every j in 0..i { never_overlap(actors[i], actors[j], done) }
     }

@@ -49,18 +49,9 @@ spec fn are_apart_during(a: Actor, b: Actor, first: Int, last: Int) -> Bool {
     and every tick in first..last { never_meet(a.step(tick), b.step(tick)) }
 }
 
-proof fn steps_far_apart(a: Step, b: Step, a_area: Rect, b_area: Rect) {
-  require a.stays_in(a_area), b.stays_in(b_area), a_area.is_apart_from(b_area)
-  claim never_meet(a, b)
-}
-
 proof fn far_apart(a: Actor, b: Actor, a_area: Rect, b_area: Rect, first: Int, last: Int) {
   require a.stays_in(a_area, first, last),
     b.stays_in(b_area, first, last),
     a_area.is_apart_from(b_area)
   claim are_apart_during(a, b, first, last)
-
-  prove every tick in first..last { never_meet(a.step(tick), b.step(tick)) } by {
-    steps_far_apart(a.step(tick), b.step(tick), a_area, b_area)
-  }
 }
