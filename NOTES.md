@@ -2,7 +2,7 @@
 
 ## Open questions
 - May the routes of shorter phrases change too? Blocks of repeated words of up to 100 characters keep
-  their pictures exactly, and so can take three or four times as long as a shuffled paragraph, though
+  their pictures exactly, and so can take up to five times as long as a shuffled paragraph, though
   that's under 2 s. Only longer ones keep to the twice that you asked for.
 
 ## Rules that must always hold

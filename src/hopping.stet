@@ -4,18 +4,19 @@ part of choreography
 // How many ticks later a letter would land, to spend one tick less in flight.
 const moving_cost = 2
 
-// How a change looks for routes.
+// The first round has to steer around perches that turn out not to be needed, so later ones improve
+// it.
+const round_count = 3
+
+// How a change looks for routes. The roundings go from a wide arc to a tight turn, as percentages.
+// A wide one needs more room.
 //
-// The roundings go from a wide arc to a tight turn, as percentages. A wide one needs more room. The
-// first round has to steer around perches that turn out not to be needed, so later ones improve it.
-//
-// A crowd has more routes to find, and each takes longer, so it gets just one round of tight
-// turns. What holds it up is the queue in each margin, so a second way along both sides makes up
-// for that.
-table Search | roundings: List<Int> | round_count: Int | has_outer_margins: Bool {
-  short      | [80, 60, 40]         | 3                | false
-  long       | [80, 60, 40]         | 3                | false
-  crowded    | [40]                 | 1                | true
+// A crowd has more routes to find, and each takes longer, so it only tries tight turns, and only
+// improves the last to land. It gets a second way along each margin, where it would have to queue.
+table Search | roundings: List<Int> | most_improved: Int? | has_outer_margins: Bool {
+  short      | [80, 60, 40]         | none                | false
+  long       | [80, 60, 40]         | none                | false
+  crowded    | [40]                 | 40                  | true
 }
 
 // Up to this many characters, a search that never gives up is quick enough.
@@ -58,8 +59,9 @@ fn Plan.route(edit self, hoppers: [Int]) {
     }
   }
 
-  for _ in 1..@search.round_count {
-    _ = @try_each(hoppers.sorted_by(id => @parts[id].track.end()), hoppers)
+  for _ in 1..round_count {
+    by_landing = hoppers.sorted_by(id => @parts[id].track.end())
+    _ = @try_each(by_landing.last_items(@search.most_improved else hoppers.size), hoppers)
   }
 }
 
