@@ -51,9 +51,17 @@ letter as a single character. The caron of ď, ľ, ť and Ľ is a wedge on top, 
 Slovak have a mark like an apostrophe. Anything else, such as ż, ğ, ø or n̈, is refused with exit code
 2, as is a bad option. A failed save gives 1.
 
-A sentence takes under a second to plan, 400 characters about 6 s, and 1,600 about 90 s. Long phrases
-also play for longer: a change of 400 characters lasts over 20 s, and one of 1,600 about a minute.
-The boldest pens can take about half as long again to plan.
+These are the times to plan two phrases on a fast computer. A slower one may take twice as long.
+
+| Characters | A shuffled paragraph | The same with `-w 1` | Two blocks of repeated words that trade places |
+|-|-|-|-|
+| 100 | 0.3 s | 0.6 s | up to 1.5 s |
+| 400 | 2.5 s | 1.5 s | 2 to 2.5 s |
+| 1,600 | 20 s | 8 s | 35 to 45 s, and 1 GB of memory |
+
+At other widths, the paragraph of 400 takes from 0.5 to 3.5 s. The boldest pens can take about half as
+long again. Long phrases also play for longer: a change of 400 characters lasts 20 to 35 s, and one of
+1,600 about a minute, or over two if blocks trade places.
 A report on 10,000 characters takes a few hundredths of a second.
 
 ## How sure it is
@@ -115,6 +123,8 @@ box with its accent.
 - That of the longest sequences, and the ways to line them up, the one that slides least is chosen.
 - That the chosen letters really slide along their baselines, that the others hop with staggered
   starts and in the right colors, and that repeated letters take the shortest trips.
+- That trading blocks of 120 to 400 characters takes at most twice as long to plan as a shuffled
+  paragraph, and how long it plays. That's tried on 14 pairs of phrases.
 - That any phrases that the font can draw get a picture, with every pen.
 
 ## The code
