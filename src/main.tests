@@ -409,3 +409,20 @@ test "an accent or a line ending doesn't take a phrase past 100 characters" with
       == drawing("-w 1 'é é é W W W' 'W W W é é é'")
   })
 }
+
+// Some hoppers here only get a route at their second try, and some need square corners.
+test "a phrase of over 100 characters has just this picture" with scenarios {
+  set_time_limit(120s)
+  with_tool(() => {
+    (a, b) = ("WWW ".repeat(12), "WM ".repeat(12))
+    expect digest_of("-w 20 '{(a + b).pad_end(101)}' '{b}{a}'") == "bed2cc513886d3ad"
+  })
+}
+
+test "a crowd of over 100 characters has just this picture" with scenarios {
+  set_time_limit(120s)
+  with_tool(() => {
+    (a, b) = ("aaaa ".repeat(12), "bbbb ".repeat(12))
+    expect digest_of("'{a}{b}' '{b}{a}'") == "9fc178d9a2b7b1ef"
+  })
+}
