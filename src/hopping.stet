@@ -4,23 +4,42 @@ part of choreography
 // How many ticks later a letter would land, to spend one tick less in flight.
 const moving_cost = 2
 
-// The first round has to steer around perches that turn out not to be needed, so later ones improve
-// it.
-const round_count = 3
-
-// How a change looks for routes. The roundings go from a wide arc to a tight turn, as percentages.
-// A wide one needs more room.
+// How a change looks for routes. Every search first places the hoppers, which gives each one a
+// route, and then improves those routes.
 //
-// A crowd has more routes to find, and each takes longer, so it only tries tight turns, and only
-// improves the last to land. It gets a second way along each margin, where it would have to queue.
-table Search | roundings: List<Int> | most_improved: Int? | has_outer_margins: Bool {
-  short      | [80, 60, 40]         | none                | false
-  long       | [80, 60, 40]         | none                | false
-  crowded    | [40]                 | 40                  | true
+// - `short` is for phrases of up to 100 characters, and places its hoppers patiently. Placing them
+//   briskly would be quicker, but it would change these phrases' pictures, which have to stay the
+//   same. At this length the wait is under two seconds.
+// - `long` is for longer phrases. It places its hoppers briskly, since dozens may be stuck for
+//   good, and it could take minutes to keep trying them all.
+// - `crowded` is for a long phrase in which most letters change lines. There are more routes to
+//   find, and each takes longer, so it only tries tight corners. It only improves the last to land,
+//   which decide how long the change plays. It has a second way along each margin, where letters
+//   would otherwise have to queue.
+//
+// The roundings go from a wide arc to a tight corner, as percentages. A wide one needs more room.
+// If `most_improved` is none, every hopper's route is improved.
+table Search | placing: Placing | roundings: [Int] | most_improved: Int? | has_outer_margins: Bool {
+  short      | :patient         | [80, 60, 40]     | none                | false
+  long       | :brisk           | [80, 60, 40]     | none                | false
+  crowded    | :brisk           | [40]             | 40                  | true
 }
 
-// Up to this many characters, a search that never gives up is quick enough.
+// What to do about hoppers that are stuck, which means that none of their routes is free yet. One
+// may come free when others have left their perches. The last resort is to go by the margin.
+type Placing =
+  | patient  // Keep trying them all, and only send one by the margin when none can be placed.
+  | brisk    // Give each `brisk_tries` tries, then one with square corners, and then the margin.
+
 const longest_short_phrase = 100
+const brisk_tries = 2
+
+// The rounding that needs least room.
+const square_corners = 0
+
+// A first route has to steer around perches that turn out not to be needed, so it can often be
+// improved once every hopper has one.
+const improving_rounds = 2
 
 // The lines that letters leave, cross or come to, for each 100 letters. A shuffled paragraph has
 // about 120, and two blocks that trade places have 200 or more.
@@ -43,38 +62,67 @@ fn choose_search(before: Phrase, after: Phrase, line_shift: Int, pairs: [Pair]) 
 fn Plan.route(edit self, hoppers: [Int]) {
   claim @stage == old @stage and @roles() == (old self).roles()
 
-  // A letter that has no route yet may get one when others have left their perches.
-  var waiting = hoppers.sorted_by(id => @parts[id].track.at(0).distance(@target(id)))
-  if @search is :short {
-    while not waiting.is_empty() {
-      count = waiting.size
-      waiting = @try_each(waiting, hoppers)
-      if waiting.size == count { @send_by_the_margin(waiting.remove(0)) }
-    }
-  } else {
-    // Dozens may be stuck for good, so each gets just two tries, and then one with square corners.
-    for _ in 0..2 { waiting = @try_each(waiting, hoppers) }
-    for id in waiting {
-      if not @improve(id, hoppers, [0]) { @send_by_the_margin(id) }
-    }
+  nearest_first = hoppers.sorted_by(id => @parts[id].track.at(0).distance(@target(id)))
+  match @search.placing {
+    :patient => @place_patiently(nearest_first)
+    :brisk => @place_briskly(nearest_first)
   }
 
-  for _ in 1..round_count {
+  for _ in 0..improving_rounds {
     by_landing = hoppers.sorted_by(id => @parts[id].track.end())
-    _ = @try_each(by_landing.last_items(@search.most_improved else hoppers.size), hoppers)
+    for id in by_landing.last_items(@search.most_improved else hoppers.size) {
+      @improve(id, hoppers)
+    }
   }
 }
 
-// Improves each of the `ids` in turn, and returns those that it couldn't.
-fn Plan.try_each(edit self, ids: [Int], hoppers: [Int]) -> List<Int> {
+fn Plan.place_patiently(edit self, hoppers: [Int]) {
+  claim @stage == old @stage and @roles() == (old self).roles()
+
+  var waiting = copy hoppers
+  while not waiting.is_empty() {
+    count = waiting.size
+    waiting = @place_each(waiting, hoppers)
+    if waiting.size == count { @send_by_the_margin(waiting.remove(0)) }
+  }
+}
+
+fn Plan.place_briskly(edit self, hoppers: [Int]) {
+  claim @stage == old @stage and @roles() == (old self).roles()
+
+  var waiting = copy hoppers
+  for _ in 0..brisk_tries { waiting = @place_each(waiting, hoppers) }
+  for id in waiting {
+    if not @place(id, hoppers, [square_corners]) { @send_by_the_margin(id) }
+  }
+}
+
+// Tries once to place each hopper that's waiting, and returns those that are stuck.
+fn Plan.place_each(edit self, waiting: [Int], hoppers: [Int]) -> List<Int> {
   claim @stage == old @stage and @roles() == (old self).roles()
 
   var stuck = List<Int>()
-  for id in ids {
-    if not @improve(id, hoppers, @search.roundings) { stuck.push(id) }
+  for id in waiting {
+    if not @place(id, hoppers, @search.roundings) { stuck.push(id) }
   }
 
   stuck
+}
+
+// Gives a hopper its first route. Returns false if it's stuck.
+fn Plan.place(edit self, id: Int, hoppers: [Int], roundings: [Int]) -> Bool {
+  claim @stage == old @stage and @roles() == (old self).roles()
+
+  @retrack(id, @best_track(id, hoppers, roundings, cost_to_beat: traffic.forever) else return false)
+  true
+}
+
+// Gives a hopper that has a route a better one, if one is free.
+fn Plan.improve(edit self, id: Int, hoppers: [Int]) {
+  claim @stage == old @stage and @roles() == (old self).roles()
+
+  better = @best_track(id, hoppers, @search.roundings, cost_to_beat: cost(@parts[id].track))
+  if better is some(track) { @retrack(id, track) }
 }
 
 fn Plan.send_by_the_margin(edit self, id: Int) {
@@ -82,18 +130,15 @@ fn Plan.send_by_the_margin(edit self, id: Int) {
 
   rise = @parts[id].track
   corners = routes.by_the_margin(@stage, @parts[id].who.either_box(), rise.at(0), @target(id))
-  flight = @soonest(id, motion.through(corners, 0), Window { since: rise.end() })
+  flight = @soonest(id, motion.through(corners, square_corners), Window { since: rise.end() })
   @retrack(id, rise.followed_by(flight else panic("the margin never clears")))
 }
 
-// Gives the hopper the best track that's free. Returns false if none is better than the one it has.
-fn Plan.improve(edit self, id: Int, hoppers: [Int], roundings: [Int]) -> Bool {
-  claim @stage == old @stage and @roles() == (old self).roles()
-
+// Returns the free track that costs least, or none if no free track beats that cost.
+fn Plan.best_track(self, id: Int, hoppers: [Int], roundings: [Int], cost_to_beat: Int) -> Track? {
   Part { who, track: current, .. } = @parts[id]
   (source, target) = (current.at(0), @target(id))
-  has_route = current.at(current.end()) == target
-  var best = Best { track: none, cost: if has_route { cost(current) } else { traffic.forever } }
+  var best = Best { track: none, cost: cost_to_beat }
   (taken, rises) = (@other_starts(id, hoppers), @free_rises(id))
   options =
     routes.through_lanes(@stage, who.either_box(), source, target, @search.has_outer_margins)
@@ -122,8 +167,7 @@ fn Plan.improve(edit self, id: Int, hoppers: [Int], roundings: [Int]) -> Bool {
     }
   }
 
-  @retrack(id, best.track else return false)
-  true
+  best.track
 }
 
 // The ticks that are too near another hopper's start.
