@@ -176,14 +176,14 @@ fn Plan.drop_out(edit self, spare: [Letter]) {
   }
 
   ordered = spare.sorted_by(letter => letter.x)
-  for turn, letter in ordered {
+  for rank, letter in ordered {
     invariant every role: Role {
-      @roles().has(role) == ((old self).roles().has(role) or role.drops(ordered[..turn]))
+      @roles().has(role) == ((old self).roles().has(role) or role.drops(ordered[..rank]))
     }
 
     source = @stage.source(letter)
     points = passing(letter, source, [source, @stage.below(source, 1)])
-    _ = @add(Role { from: letter, to: none }, Track { start: turn * stagger(spare.size), points })
+    _ = @add(Role { from: letter, to: none }, Track { start: rank * stagger(spare.size), points })
   }
 }
 
@@ -196,9 +196,9 @@ fn Plan.perch(edit self, hops: [Pair]) -> List<Int> {
 
   ordered = hops.sorted_by(pair => pair.from.x)
   var ids = List<Int>()
-  for turn, pair in ordered {
+  for rank, pair in ordered {
     invariant every role: Role {
-      @roles().has(role) == ((old self).roles().has(role) or role.joins(ordered[..turn]))
+      @roles().has(role) == ((old self).roles().has(role) or role.joins(ordered[..rank]))
     }
 
     source = @stage.source(pair.from)
@@ -206,7 +206,7 @@ fn Plan.perch(edit self, hops: [Pair]) -> List<Int> {
     ids.push(
       @add(
         Role { from: pair.from, to: pair.to },
-        Track { start: turn * stagger(hops.size), points },
+        Track { start: rank * stagger(hops.size), points },
       )
     )
   }
@@ -222,9 +222,9 @@ fn Plan.slide(edit self, slides: [Pair]) {
 
   ordered = slides.sorted_by(pair => sliding_order(pair))
   var ids = List<Int>()
-  for turn, pair in ordered {
+  for rank, pair in ordered {
     invariant every role: Role {
-      @roles().has(role) == ((old self).roles().has(role) or role.joins(ordered[..turn]))
+      @roles().has(role) == ((old self).roles().has(role) or role.joins(ordered[..rank]))
     }
 
     ids.push(@add(Role { from: pair.from, to: pair.to }, Track.still(@stage.source(pair.from))))
@@ -244,9 +244,9 @@ fn Plan.bring_in(edit self, missing: [Letter]) {
 
   ordered = missing.sorted_by(letter => letter.x)
   var earliest = @last_tick() * 2 / 3
-  for turn, letter in ordered {
+  for rank, letter in ordered {
     invariant every role: Role {
-      @roles().has(role) == ((old self).roles().has(role) or role.brings(ordered[..turn]))
+      @roles().has(role) == ((old self).roles().has(role) or role.brings(ordered[..rank]))
     }
 
     target = @stage.target(letter)
@@ -283,8 +283,9 @@ fn Plan.retrack(edit self, id: Int, track: Track) {
 
 // A letter that changes case does so halfway.
 fn Plan.soonest(self, id: Int, points: [Point], window: Window) -> Track? {
-  turn = points.size / 2
-  Track { start: try @traffic.first_free_start(@parts[id].who, points, turn, window), points, turn }
+  case_change = points.size / 2
+  start = try @traffic.first_free_start(@parts[id].who, points, case_change, window)
+  Track { start, points, case_change }
 }
 
 fn Plan.target(self, id: Int) -> Point {

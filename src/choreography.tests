@@ -351,7 +351,7 @@ test "every letter can change case within the gap beside it, however far it slid
     for x in -150..=150 {
       (source, target) = (Point { x: 0, y: 0 }, Point { x, y: 0 })
       points = [source] + motion.through([source, target], 0) + [target]
-      expect overhang(who, points, roomiest_turn(who, points)) <= layout.letter_gap
+      expect overhang(who, points, roomiest_case_change(who, points)) <= layout.letter_gap
     }
   }
 }

@@ -2,8 +2,8 @@
 import ./geometry { Point }
 
 // The letter waits at its first point until `start`, and stays at its last one afterward. If it
-// has two shapes, it takes the second at the point numbered `turn`.
-pub data Track { start: Int, points: List<Point>, turn: Int? = none }
+// has two shapes, it takes the second at the point numbered `case_change`.
+pub data Track { start: Int, points: List<Point>, case_change: Int? = none }
   where start >= 0, points.size > 0
 
 pub fn Track.still(at: Point) -> Track { Track { start: 0, points: [at] } }
@@ -12,17 +12,19 @@ pub fn Track.end(self) -> Int { @start + @points.size - 1 }
 
 pub fn Track.at(self, tick: Int) -> Point { @points[(tick - @start).clamp(0, @points.size - 1)] }
 
-pub fn Track.has_turned(self, tick: Int) -> Bool { @turn is some(turn) and tick - @start >= turn }
+pub fn Track.has_changed_case(self, tick: Int) -> Bool {
+  @case_change is some(point) and tick - @start >= point
+}
 
 // Waits at the end of this track until `next` starts from there.
 pub fn Track.followed_by(self, next: Track) -> Track {
-  require next.start >= @end(), @turn is none
+  require next.start >= @end(), @case_change is none
 
   waited = List.filled_by(next.start - @start, step => @at(@start + step))
   Track {
     start: @start,
     points: waited + next.points,
-    turn: next.turn.map(turn => waited.size + turn),
+    case_change: next.case_change.map(point => waited.size + point),
   }
 }
 

@@ -42,9 +42,11 @@ test "a leg of any length only goes forward, and never past its end" (x: i32, y:
   expect from.distance(now) + now.distance(next) + next.distance(to) == from.distance(to)
 }
 
-test "a turn keeps its time when its track follows another" {
+test "a change of case keeps its time when its track follows another" {
   (here, there) = (Point { x: 0, y: 0 }, Point { x: 9, y: 0 })
   rise = Track { start: 1, points: [there, here] }
-  track = rise.followed_by(Track { start: 5, points: [here, here, there], turn: 1 })
-  expect not rise.has_turned(9) and not track.has_turned(5) and track.has_turned(6)
+  track = rise.followed_by(Track { start: 5, points: [here, here, there], case_change: 1 })
+  expect not rise.has_changed_case(9)
+    and not track.has_changed_case(5)
+    and track.has_changed_case(6)
 }

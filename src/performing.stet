@@ -66,7 +66,7 @@ fn Part.act(self, opening: [Point], last_tick: Int, closing: [Point]) -> Actor {
 }
 
 fn Part.pose_on_track(self, tick: Int) -> Pose {
-  @pose(tick, @track.at(tick), if @track.has_turned(tick) { @last } else { @first })
+  @pose(tick, @track.at(tick), if @track.has_changed_case(tick) { @last } else { @first })
 }
 
 fn Part.pose(self, tick: Int, at: Point, shape: Shape) -> Pose {

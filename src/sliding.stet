@@ -16,25 +16,27 @@ fn Plan.soonest_slide(self, id: Int) -> Track? {
   points = motion.through([track.at(0), @target(id)], 0)
   if first == last { return @soonest(id, points, Window {}) }
 
-  // With a pause at each end, it can turn while it stands there, and even if it doesn't move.
+  // With a pause at each end, it can change case while it stands there, and even if it doesn't
+  // move.
   paused = [points[0]] + points + [points[points.size - 1]]
-  turn = roomiest_turn(who, paused)
-  Track { start: try @traffic.first_free_start(who, paused, turn, Window {}), points: paused, turn }
+  case_change = roomiest_case_change(who, paused)
+  start = try @traffic.first_free_start(who, paused, case_change, Window {})
+  Track { start, points: paused, case_change }
 }
 
 // Of the points where both shapes stick out least, returns the one that's nearest halfway. It's
 // never farther than the gap between two letters, so the neighbors don't have to make extra room.
-fn roomiest_turn(who: Traveler, points: [Point]) -> Int {
+fn roomiest_case_change(who: Traveler, points: [Point]) -> Int {
   steps = points.size - 1
   List
       .filled_by(steps - 1, at => at + 1)
-      .min_by(turn => (overhang(who, points, turn), (2 * turn - steps).abs()))
+      .min_by(at => (overhang(who, points, at), (2 * at - steps).abs()))
     else panic("a slide has no pauses")
 }
 
-// How far a slider that turns here would reach past its old place and its new one.
-fn overhang(who: Traveler, points: [Point], turn: Int) -> Int {
+// How far a slider that changes case here would reach past its old place and its new one.
+fn overhang(who: Traveler, points: [Point], case_change: Int) -> Int {
   room = who.first_box.placed(points[0]).joined(who.last_box.placed(points[points.size - 1]))
-  needed = who.either_box().placed(points[turn])
+  needed = who.either_box().placed(points[case_change])
   max(0, max(room.left - needed.left, needed.right - room.right))
 }

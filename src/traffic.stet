@@ -21,7 +21,7 @@ pub table Presence | is_there_before: Bool | is_there_after: Bool {
   arriving         | false                 | true
 }
 
-// The boxes are those of its shapes before and after its track's turn.
+// The boxes are those of its shapes before and after its change of case.
 pub data Traveler { id: Int, first_box: Rect, last_box: Rect, presence: Presence }
 
 pub fn Traveler.either_box(self) -> Rect { @first_box.joined(@last_box) }
@@ -73,12 +73,12 @@ fn Traffic.add(edit self, who: Traveler, track: Track, first: Int, last: Int) {
 pub data Window { since: Int = 0, latest: Int = forever / 2, avoiding: [Span] = [] }
 
 // Returns the first tick at which the traveler can follow the points and then stay at the last one.
-// It takes its second shape at the point numbered `turn`.
+// It takes its second shape at the point numbered `case_change`.
 pub fn Traffic.first_free_start(
   self,
   who: Traveler,
   points: [Point],
-  turn: Int,
+  case_change: Int,
   window: Window,
 ) -> Int? {
   var starts = Starts { first: window.since, last: min(window.latest, forever / 2) }
@@ -102,7 +102,7 @@ pub fn Traffic.first_free_start(
     for back in offset..steps by sampling_order.size {
       if starts.is_empty() { return none }
       step = steps - 1 - back
-      box = if step < turn { who.first_box } else { who.last_box }
+      box = if step < case_change { who.first_box } else { who.last_box }
       during = Span { first: starts.first + step, last: starts.last + step }
       for busy in @busy_times(who, moving(box, points[step], points[step + 1]), during) {
         starts.rule_out(Span { first: busy.first - step, last: busy.last - step })
@@ -159,7 +159,7 @@ fn Traffic.busy_times(self, who: Traveler, sweep: Sweep, during: Span) -> List<S
 }
 
 fn Traveler.box(self, track: Track, step: Int) -> Rect {
-  if track.has_turned(step) { @last_box } else { @first_box }
+  if track.has_changed_case(step) { @last_box } else { @first_box }
 }
 
 fn Traveler.sweep(self, track: Track, step: Int) -> Sweep {

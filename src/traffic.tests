@@ -19,7 +19,7 @@ fn square(id: Int, presence: Presence = :staying, growth: Growth = :steady) -> T
 type Coordinate = Int where -2 <= it <= 2
 type Place = (Coordinate, Coordinate)
 type Tick = Int where 0 <= it <= 6
-type Turn = Int where 1 <= it <= 2
+type CaseChange = Int where 1 <= it <= 2
 
 fn points_of(places: [Place]) -> List<Point> {
   places.map(((x, y)) => Point { x: 70 * x, y: 110 * y })
@@ -45,12 +45,12 @@ test "the start is the first that works, if any does" (
   other: [Place; 4],
   other_start: Tick,
   presence: Presence,
-  turn: Turn,
-  other_turn: Turn,
+  case_change: CaseChange,
+  other_case_change: CaseChange,
 ) {
   me = square(0, :staying, each(Growth.all))
   them = square(1, presence, each(Growth.all))
-  theirs = Track { start: other_start, points: points_of(other), turn: other_turn }
+  theirs = Track { start: other_start, points: points_of(other), case_change: other_case_change }
   var traffic = Traffic()
   traffic.book(square(1), Track.still(points_of(route)[2]))  // The next line replaces this.
   traffic.book(them, theirs)
@@ -59,8 +59,8 @@ test "the start is the first that works, if any does" (
   points = points_of(route)
   expected = List
     .filled_by(20, delay => since + delay)
-    .first_where(start => is_free(me, Track { start, points, turn }, since, them, theirs))
-  expect traffic.first_free_start(me, points, turn, Window { since }) == expected
+    .first_where(start => is_free(me, Track { start, points, case_change }, since, them, theirs))
+  expect traffic.first_free_start(me, points, case_change, Window { since }) == expected
 }
 
 test "a start can be put off, kept away from some ticks, or given a deadline" {
@@ -74,7 +74,12 @@ test "a start can be put off, kept away from some ticks, or given a deadline" {
 
 test "a letter that shrinks while it waits makes room from that tick on" {
   var traffic = Traffic()
-  wait = Track { start: 2, points: points_of([(0, 0), (0, 0), (0, 0), (0, 0), (0, 0)]), turn: 3 }
+  wait = Track {
+    start: 2,
+    points: points_of([(0, 0), (0, 0), (0, 0), (0, 0), (0, 0)]),
+    case_change: 3,
+  }
+
   traffic.book(square(1, :staying, :shrinking), wait)
   points = points_of([(1, 0), (1, 0)])
   expect traffic.first_free_start(square(0, :arriving), points, 1, Window {}) == 5
