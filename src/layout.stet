@@ -58,14 +58,6 @@ spec fn without_spaces(chars: [Char]) -> [Char] { chars.filter(char => char != '
 
 spec fn spelling(letters: [Letter]) -> [Char] { letters.map(letter => letter.char) }
 
-// Pasted text as it would be typed: with ordinary spaces and newlines, and no newline at its end.
-pub fn plain(pasted: Str) -> Text {
-  var text = pasted.replace("\r\n", "\n").replace("\r", "\n")
-  for space in ["\t", "\u{a0}", "\u{202f}"] { text = text.replace(space, " ") }
-  while text.ends_with("\n") { _ = text.pop() }
-  text
-}
-
 // In characters, of which a letter and its accent are one.
 pub fn length(text: Str) -> Int { unicode.nfc(text).char_count() }
 

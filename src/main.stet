@@ -2,12 +2,11 @@
 import cli
 import io
 import system
-import unicode
 import ./anagrams
-import ./counting { Counting }
 import ./film
 import ./font { Pen }
-import ./layout
+import ./input
+import ./layout { Phrase }
 import ./svg
 
 type Width = Int where it >= 1, "has to be at least 1"
@@ -51,23 +50,40 @@ Options is cli.Cli {
   pen as "--pen N"
 }
 
-fn report(exit_code: u8, message: Str) -> u8 {
+fn Options.style(self) -> input.Style {
+  input.Style {
+    is_in_capitals: @capitals,
+
+    // A report doesn't depend on where the lines break, and wide ones are slow to even out.
+    width: if @check { 1 } else { @width },
+    counting: if @puzzle { :puzzle } else { :exact },
+    pen: @pen.thickness,
+  }
+}
+
+// Returns the exit code.
+fn print_error(exit_code: u8, message: Str) -> u8 {
   io.report(exit_code, "letters: {system.unquoted_line(message)}")
 }
 
-fn describe(char: Char) -> Text {
-  code = "U+{Int(char).hex(4).upper_ascii()}"
-  if char.is_unsafe_to_print() or char.is_space() { code } else { "{char} ({code})" }
+fn print_report(phrases: [Phrase]) -> u8 {
+  report = anagrams.check(phrases)
+  io.write_stdout(report.text) catch e { return print_error(1, "{e}") }
+  if report.are_all_anagrams { 0 } else { 3 }
 }
 
-fn print_check(phrases: [layout.Phrase]) -> u8 {
-  checked = anagrams.check(phrases)
-  io.write_stdout(checked.text) catch e { return report(1, "{e}") }
-  if checked.are_all_anagrams { 0 } else { 3 }
+fn save_or_print_picture(phrases: [Phrase], options: Options) -> u8 {
+  picture = svg.render(film.shoot(phrases, options.hold))
+  io.save_or_print(options.out?.path(), add => add(picture)) catch e {
+    return print_error(1, "{e}")
+  }
+
+  0
 }
 
-// cli would read such a word as -o and a file's name, though it's as likely to be a phrase.
-fn word_joined_to_o() -> Text? {
+// cli would read the phrase -ology as `-o logy`, and save the picture over a file that the user
+// never named. So this finds any longer word that begins with -o, before cli sees it.
+fn word_that_could_overwrite_a_file() -> Text? {
   for word in Env.args() {
     if word == "--" { break }
     if word.starts_with("-o") and word != "-o" { return copy Str(word) }
@@ -77,33 +93,15 @@ fn word_joined_to_o() -> Text? {
 }
 
 fn main() -> u8 {
-  if word_joined_to_o() is some(word) {
+  if word_that_could_overwrite_a_file() is some(word) {
     advice = "If it's a phrase, put -- before the phrases. To save a file, put a space after -o"
-    return report(2, "\"{word}\" isn't an option. {advice}")
+    return print_error(2, "\"{word}\" isn't an option. {advice}")
   }
 
   options = cli.read<Options>("letters") catch e { return cli.report(e) }
-  texts = options.phrases
-    .map(text => layout.plain(text))
-    .map(text => if options.capitals { unicode.upper(text) } else { text })
-
-  // A report doesn't depend on where the lines break, and wide ones are slow to even out.
-  width = if options.check { 1 } else { options.width else layout.suitable_width(texts) }
-  counting: Counting = if options.puzzle { :puzzle } else { :exact }
-  var phrases = List<layout.Phrase>()
-  for text in texts {
-    if system.raw_name_bytes(text).utf8() is none {
-      return report(2, "phrase {phrases.size + 1} isn't UTF-8")
-    }
-
-    phrases.push(layout.typeset(text, width, counting, options.pen.thickness) catch e {
-      return report(2, "phrase {phrases.size + 1}: the font has no {describe(e.char)}")
-    })
+  phrases = input.to_phrases(options.phrases, options.style()) catch refusal {
+    return print_error(2, refusal.message())
   }
 
-  if options.check { return print_check(phrases) }
-  picture = svg.render(film.shoot(phrases, options.hold))
-  io.save_or_print(options.out?.path(), add => add(picture)) catch e { return report(1, "{e}") }
-
-  0
+  if options.check { print_report(phrases) } else { save_or_print_picture(phrases, options) }
 }

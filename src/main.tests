@@ -1,6 +1,7 @@
 // These tests run the real main on a simulated machine.
 import codec
 import sha256
+import unicode
 import server/scenarios { CommandResult, main_host, read_file, run_command, write_file }
 
 fn with_tool(scene: fn()) { scenarios.run(main, autostart: false, scene) }
@@ -49,6 +50,15 @@ test "a phrase that begins with -o is refused, unless it comes after --" with sc
       == CommandResult { exit_code: 3, stdout: "1 to 2: not an anagram\n  spare: -\n" }
     expect run_command("-- -ology gooly").stdout.contains("<title>-ology → gooly</title>")
     expect read_file("logy") == "my notes\n"
+  })
+}
+
+test "a phrase that begins with a dash and a tab or a no-break space needs --" with scenarios {
+  with_tool(() => {
+    phrase = each("-\ta", "-\u{a0}a")
+    expect run_command("'{phrase}'").exit_code == 2
+    typed = run_command("'- a'")
+    expect typed.exit_code == 0 and run_command("-- '{phrase}'") == typed
   })
 }
 
