@@ -53,6 +53,9 @@ fn play(
 
 fn Actor.char(self) -> Char { @poses[0].shape.char }
 
+// What it's tinted for, at each tick that it's tinted.
+fn Actor.errands(self) -> List<Errand> { @poses.filter_map(pose => pose.tint?.errand) }
+
 fn Actor.keeps_baseline(self) -> Bool { @poses.all(pose => pose.at.y == @poses[0].at.y) }
 
 test "any phrase can become any other" (a: Keys, b: Keys) { _ = play(typed(a), typed(b)) }
@@ -107,15 +110,29 @@ test "the route of last resort has room for any pen" (a: PuzzleKeys, b: PuzzleKe
   )
 }
 
-fn send_all_by_the_margin(before: Phrase, after: Phrase) {
-  lane = stage.lane_height([before, after])
+// A change that's planned up to the hoppers' routes, so that a test can choose how they're found.
+data Draft { before: Phrase, after: Phrase, plan: Plan, hoppers: List<Int>, missing: List<Letter> }
+
+fn Draft.new(before: Phrase, after: Phrase) -> Draft {
   kept = subsequence.keep(before, after)
   matched = matching.match_letters(before, after, kept)
-  var plan = Plan(before, after, kept, matched, lane)
-  for id in plan.clear_and_slide(kept, matched) { plan.send_by_the_margin(id) }
-  plan.bring_in(matched.missing)
-  played = plan.perform(before, after)
-  expect showing(played, played.last_tick) == at_rest(after, lane)
+  var plan = Plan(before, after, kept, matched, stage.lane_height([before, after]))
+  hoppers = plan.clear_and_slide(kept, matched)
+  Draft { before, after, plan, hoppers, missing: matched.missing }
+}
+
+// Plans the rest, and expects the change to end on its second phrase.
+fn Draft.finish(edit self) -> Scene {
+  @plan.bring_in(@missing)
+  played = @plan.perform(@before, @after)
+  expect showing(played, played.last_tick) == at_rest(@after, stage.lane_height([@before, @after]))
+  played
+}
+
+fn send_all_by_the_margin(before: Phrase, after: Phrase) {
+  var draft = Draft(before, after)
+  for id in draft.hoppers { draft.plan.send_by_the_margin(id) }
+  _ = draft.finish()
 }
 
 // A search is chosen by the phrases' length, but each has to work for any.
@@ -127,22 +144,15 @@ test "every search gets each hopper home, by way of a lane" (
 ) {
   before = layout.typeset(puzzle_text(a + b), 20, :puzzle, pen)
   after = layout.typeset(other_case(puzzle_text(b + a)), 20, :puzzle, pen)
-  lane = stage.lane_height([before, after])
-  kept = subsequence.keep(before, after)
-  matched = matching.match_letters(before, after, kept)
-  var plan = Plan(before, after, kept, matched, lane)
-  plan.search = search
-  hoppers = plan.clear_and_slide(kept, matched)
-  plan.route(hoppers)
-  played = plan.perform(before, after)
-  expect showing(played, played.last_tick) == at_rest(after, lane)
-  expect hoppers.all(id => played.actors[id].poses.any(pose => pose.tint is not none))
+  var draft = Draft(before, after)
+  draft.plan.search = search
+  draft.plan.route(draft.hoppers)
+  played = draft.finish()
+  expect draft.hoppers.all(id => played.actors[id].poses.any(pose => pose.tint is not none))
 }
 
 fn search_for(first: Str, second: Str) -> Search {
-  (before, after) = (phrase(first), phrase(second))
-  kept = subsequence.keep(before, after)
-  Plan(before, after, kept, matching.match_letters(before, after, kept), 100).search
+  Draft(phrase(first), phrase(second)).plan.search
 }
 
 expect search_for("a".repeat(100), "e\u{301}".repeat(100)) is :short
@@ -178,10 +188,13 @@ test "a change across two lines takes only a few seconds" {
   expect scene.tick_time * played.last_tick < 6s
 }
 
+// Each letter, in Unicode order, with what it's tinted for, if anything.
+fn errands_by_letter(played: Scene) -> List<(Char, Errand?)> {
+  played.actors.map(actor => (actor.char(), actor.errands().first())).sorted_by(((char, _)) => char)
+}
+
 test "each letter is tinted for what it does, and a kept one isn't" {
-  errands = play("LEMONS", "MELONY").actors
-    .map(actor => (actor.char(), actor.poses.filter_map(pose => pose.tint?.errand).first()))
-  expect errands.sorted_by(((char, _)) => char) == [
+  expect errands_by_letter(play("LEMONS", "MELONY")) == [
     ('E', none),
     ('L', :over),
     ('M', :under),
@@ -269,7 +282,7 @@ test "a hopper that waits above the line, and then goes under it, is tinted as g
     else panic("there's no P")
   expect p.poses.any(pose => pose.at.y < 0)
   expect p.poses.filter(pose => pose.at.y < 0).all(pose => pose.at.x == p.poses[0].at.x)
-  expect p.poses.filter_map(pose => pose.tint?.errand).all(errand => errand is :under)
+  expect p.errands().all(errand => errand is :under)
 }
 
 // The side of its new baseline that a hopper is on, in each step that takes it sideways.
@@ -294,7 +307,7 @@ test "a hopper is only tinted as going over a line, or under it, if it does" (se
   if rng.below(2) == 0 { letters.insert(rng.below(letters.size), "\n") }
   for actor in play(first, letters.join("")).actors {
     sides = actor.sides_passed()
-    errands = actor.poses.filter_map(pose => pose.tint?.errand)
+    errands = actor.errands()
     expect errands.all(errand => errand == errands[0] and (sides.is_empty() or sides.has(errand)))
   }
 }
@@ -389,9 +402,7 @@ test "a puzzler's marks fade in plain ink where they stand, and the lines stay p
 }
 
 test "a puzzler's marks hop to their twins, and spare letters and digits still drop out" {
-  errands = play("!ab7c", "ab!d", 20, :puzzle).actors
-    .map(actor => (actor.char(), actor.poses.filter_map(pose => pose.tint?.errand).first()))
-  expect errands.sorted_by(((char, _)) => char)
+  expect errands_by_letter(play("!ab7c", "ab!d", 20, :puzzle))
     == [('!', :over), ('7', :leaving), ('a', none), ('b', none), ('c', :leaving), ('d', :arriving)]
 }
 

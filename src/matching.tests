@@ -70,6 +70,28 @@ fn best_by_trying_all(rows: Stage, sources: [Letter], targets: [Letter]) -> (Int
   best
 }
 
+// For a puzzler, the letters stand where they did, but each is a capital.
+fn as_compared(letters: [Letter], counting: Counting) -> List<Letter> {
+  match counting {
+    :exact => letters
+    :puzzle => letters.map(letter => Letter { ..letter, char: unicode.upper_char(letter.char) })
+  }
+}
+
+fn expect_the_shortest_trips(before: Phrase, after: Phrase) {
+  kept = subsequence.keep(before, after)
+  rows = Stage(before, after, kept.line_shift, line_distance, false)
+  hops = matched(before, after).pairs.filter(pair => not kept.pairs.has(pair))
+  sources = before.letters.filter(letter => kept.pairs.all(pair => pair.from != letter))
+  targets = after.letters.filter(letter => kept.pairs.all(pair => pair.to != letter))
+  expect (hops.size, -hops.sum(pair => squared_trip(rows, pair.from, pair.to)))
+    == best_by_trying_all(
+      rows,
+      as_compared(sources, before.counting),
+      as_compared(targets, after.counting),
+    )
+}
+
 // Most lines are blank, so that it's common for few letters to be kept, or none.
 fn sparse_phrase(edit rng: random.Rng) -> Phrase {
   lines: List<Text> = ["", "", "", "", "", "A", "A  B", "B  A"]
@@ -83,35 +105,16 @@ test "the letters that aren't kept take the shortest trips between their places 
   for _ in 0..100 {
     before = sparse_phrase(edit rng)
     after = sparse_phrase(edit rng)
-    kept = subsequence.keep(before, after)
-    rows = Stage(before, after, kept.line_shift, line_distance, false)
-    hops = matched(before, after).pairs.filter(pair => not kept.pairs.has(pair))
-    expect (hops.size, -hops.sum(pair => squared_trip(rows, pair.from, pair.to)))
-      == best_by_trying_all(
-        rows,
-        before.letters.filter(letter => kept.pairs.all(pair => pair.from != letter)),
-        after.letters.filter(letter => kept.pairs.all(pair => pair.to != letter)),
-      )
+    expect_the_shortest_trips(before, after)
   }
-}
-
-// The letters stand where they did, but each is a capital.
-fn as_capitals(letters: [Letter]) -> List<Letter> {
-  letters.map(letter => Letter { ..letter, char: unicode.upper_char(letter.char) })
 }
 
 test "a puzzler's letters take the shortest trips, whatever their case" (
   a: PuzzleKeys,
   b: PuzzleKeys,
 ) {
-  (before, after) = (puzzle(puzzle_text(a.first_items(12))), puzzle(puzzle_text(b.first_items(12))))
-  kept = subsequence.keep(before, after)
-  rows = Stage(before, after, kept.line_shift, line_distance, false)
-  hops = matched(before, after).pairs.filter(pair => not kept.pairs.has(pair))
-  expect (hops.size, -hops.sum(pair => squared_trip(rows, pair.from, pair.to)))
-    == best_by_trying_all(
-      rows,
-      as_capitals(before.letters.filter(letter => kept.pairs.all(pair => pair.from != letter))),
-      as_capitals(after.letters.filter(letter => kept.pairs.all(pair => pair.to != letter))),
-    )
+  expect_the_shortest_trips(
+    puzzle(puzzle_text(a.first_items(12))),
+    puzzle(puzzle_text(b.first_items(12))),
+  )
 }
