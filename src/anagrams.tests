@@ -1,6 +1,6 @@
 import ./choreography
 import ./counting { Counting }
-import ./samples { Keys, PuzzleKeys, phrase, puzzle, puzzle_text, typed }
+import ./samples { PuzzleChars, SampleChars, phrase, puzzle, text_of }
 import ./scene { Errand, Scene }
 import ./stage
 
@@ -46,12 +46,12 @@ fn chars_seen(played: Scene, errand: Errand, counting: Counting) -> List<Char> {
     .sorted()
 }
 
-test "what's spare or missing is just what drops out or arrives" (a: Keys, b: Keys) {
-  expect_agreement(phrase(typed(a)), phrase(typed(b)))
+test "what's spare or missing is just what drops out or arrives" (a: SampleChars, b: SampleChars) {
+  expect_agreement(phrase(text_of(a)), phrase(text_of(b)))
 }
 
-test "so it is for a puzzler, whose marks do neither" (a: PuzzleKeys, b: PuzzleKeys) {
-  expect_agreement(puzzle(puzzle_text(a)), puzzle(puzzle_text(b)))
+test "so it is for a puzzler, whose marks do neither" (a: PuzzleChars, b: PuzzleChars) {
+  expect_agreement(puzzle(text_of(a)), puzzle(text_of(b)))
 }
 
 fn expect_agreement(before: Phrase, after: Phrase) {

@@ -2,7 +2,7 @@ import random
 import unicode
 import ./counting { Counting }
 import ./font { Pen }
-import ./samples { Keys, PuzzleKeys, phrase, puzzle, puzzle_text, typed }
+import ./samples { PuzzleChars, SampleChars, phrase, puzzle, text_of }
 
 // The pens whose boxes are larger than the default's.
 type BoldPen = Pen where it >= 14
@@ -58,16 +58,21 @@ fn Actor.errands(self) -> List<Errand> { @poses.filter_map(pose => pose.tint?.er
 
 fn Actor.keeps_baseline(self) -> Bool { @poses.all(pose => pose.at.y == @poses[0].at.y) }
 
-test "any phrase can become any other" (a: Keys, b: Keys) { _ = play(typed(a), typed(b)) }
+test "any phrase can become any other" (a: SampleChars, b: SampleChars) {
+  _ = play(text_of(a), text_of(b))
+}
 
-test "an anagram's letters are all solid all the time" (keys: Keys) {
-  played = play(typed(keys), typed(keys.reversed()))
+test "an anagram's letters are all solid all the time" (chars: SampleChars) {
+  played = play(text_of(chars), text_of(chars.reversed()))
   expect played.actors.all(actor => actor.poses.all(pose => pose.opacity == 100))
 }
 
-test "on one line, just a longest common sequence keeps to the baseline" (a: Keys, b: Keys) {
+test "on one line, just a longest common sequence keeps to the baseline" (
+  a: SampleChars,
+  b: SampleChars,
+) {
   (first, second) =
-    (typed(a).replace("\n", "").first_bytes(20), typed(b).replace("\n", "").first_bytes(20))
+    (text_of(a).replace("\n", "").first_bytes(20), text_of(b).replace("\n", "").first_bytes(20))
   expect play(first, second).actors.count(actor => actor.keeps_baseline())
     == subsequence.keep(phrase(first), phrase(second)).pairs.size
 }
@@ -92,21 +97,18 @@ test "awkward changes" {
   _ = play(second, first, pen: pen)
 }
 
-test "the route of last resort works for every letter" (a: Keys, b: Keys) {
-  send_all_by_the_margin(phrase(typed(a + b)), phrase(typed(b.reversed() + a)))
+test "the route of last resort works for every letter" (a: SampleChars, b: SampleChars) {
+  send_all_by_the_margin(phrase(text_of(a + b)), phrase(text_of(b.reversed() + a)))
 }
 
-test "the route of last resort has room for a change of case" (a: PuzzleKeys, b: PuzzleKeys) {
-  send_all_by_the_margin(
-    puzzle(puzzle_text(a + b)),
-    puzzle(other_case(puzzle_text(b.reversed() + a))),
-  )
+test "the route of last resort has room for a change of case" (a: PuzzleChars, b: PuzzleChars) {
+  send_all_by_the_margin(puzzle(text_of(a + b)), puzzle(other_case(text_of(b.reversed() + a))))
 }
 
-test "the route of last resort has room for any pen" (a: PuzzleKeys, b: PuzzleKeys, pen: Pen) {
+test "the route of last resort has room for any pen" (a: PuzzleChars, b: PuzzleChars, pen: Pen) {
   send_all_by_the_margin(
-    layout.typeset(puzzle_text(a + b), 20, :puzzle, pen),
-    layout.typeset(other_case(puzzle_text(b.reversed() + a)), 20, :puzzle, pen),
+    layout.typeset(text_of(a + b), 20, :puzzle, pen),
+    layout.typeset(other_case(text_of(b.reversed() + a)), 20, :puzzle, pen),
   )
 }
 
@@ -137,13 +139,13 @@ fn send_all_by_the_margin(before: Phrase, after: Phrase) {
 
 // A search is chosen by the phrases' length, but each has to work for any.
 test "every search gets each hopper home, by way of a lane" (
-  a: PuzzleKeys,
-  b: PuzzleKeys,
+  a: PuzzleChars,
+  b: PuzzleChars,
   pen: Pen,
   search: Search,
 ) {
-  before = layout.typeset(puzzle_text(a + b), 20, :puzzle, pen)
-  after = layout.typeset(other_case(puzzle_text(b + a)), 20, :puzzle, pen)
+  before = layout.typeset(text_of(a + b), 20, :puzzle, pen)
+  after = layout.typeset(other_case(text_of(b + a)), 20, :puzzle, pen)
   var draft = Draft(before, after)
   draft.plan.search = search
   draft.plan.route(draft.hoppers)
@@ -166,8 +168,8 @@ test "a long phrase is only a crowd if most of its letters change lines" {
   expect search_for(a[..50] + b[..50], b[..50] + a[..50]) is :short
 }
 
-test "no two hoppers start together" (keys: Keys) {
-  text = typed(keys).replace("\n", "").first_bytes(20).text()
+test "no two hoppers start together" (chars: SampleChars) {
+  text = text_of(chars).replace("\n", "").first_bytes(20).text()
   starts = play(text, text.char_list().reversed().map(char => "{char}").join("")).actors
     .filter_map(actor => actor.poses.find_where(pose => pose.at.y != actor.poses[0].at.y))
   expect Set.of(starts).size == starts.size
@@ -206,10 +208,10 @@ test "each letter is tinted for what it does, and a kept one isn't" {
 }
 
 test "on any number of lines, the kept letters hold their baselines, and the others leave them" (
-  a: Keys,
-  b: Keys,
+  a: SampleChars,
+  b: SampleChars,
 ) {
-  (first, second) = (typed(a + b.first_items(12)), typed(b + a.first_items(12)))
+  (first, second) = (text_of(a + b.first_items(12)), text_of(b + a.first_items(12)))
   (before, after) = (phrase(first), phrase(second))
   lane = stage.lane_height([before, after])
   played = play(first, second)
@@ -333,8 +335,8 @@ test "for a puzzler, the L of Listen becomes l, and the s becomes S" {
   expect actors.all(actor => actor.poses.all(pose => pose.opacity == 100))
 }
 
-test "a letter changes case once at most, and stays solid" (a: PuzzleKeys, b: PuzzleKeys) {
-  for actor in play(puzzle_text(a), puzzle_text(b), 20, :puzzle).actors {
+test "a letter changes case once at most, and stays solid" (a: PuzzleChars, b: PuzzleChars) {
+  for actor in play(text_of(a), text_of(b), 20, :puzzle).actors {
     char = "{actor.char()}"
     if actor.spellings() == char { continue }
     expect actor.spellings() == char + other_case(char)
@@ -342,8 +344,8 @@ test "a letter changes case once at most, and stays solid" (a: PuzzleKeys, b: Pu
   }
 }
 
-test "if only the case changes, every letter slides" (keys: PuzzleKeys) {
-  text = puzzle_text(keys).replace("\n", "")
+test "if only the case changes, every letter slides" (chars: PuzzleChars) {
+  text = text_of(chars).replace("\n", "")
   expect play(text, other_case(text), 60, :puzzle).actors.all(actor => actor.keeps_baseline())
 }
 
@@ -407,10 +409,10 @@ test "a puzzler's marks hop to their twins, and spare letters and digits still d
 }
 
 test "a mark that fades stays in its line, even when the lines move" (
-  a: PuzzleKeys,
-  b: PuzzleKeys,
+  a: PuzzleChars,
+  b: PuzzleChars,
 ) {
-  (first, second) = (puzzle_text(a), puzzle_text(b))
+  (first, second) = (text_of(a), text_of(b))
   actors = play(first, second, 20, :puzzle).actors
   for mark in actors.filter(actor => actor.char() is ',' | '\'') {
     if mark.poses.all(pose => pose.opacity == 100) { continue }

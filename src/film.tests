@@ -1,4 +1,4 @@
-import ./samples { phrase, typed }
+import ./samples { phrase, text_of }
 
 fn film_of(texts: [Text]) -> Film { shoot(texts.map(text => phrase(text)), 1s) }
 
@@ -9,8 +9,11 @@ expect film_of(["LEMON", "MELON", "NO\nELM"]).lives.size == 5
 expect film_of(["CAT", "CAR"]).lives.map(life => "{life.poses[0].shape.char}").sorted().join("")
   == "ACRTT"
 
-test "every letter's keys run in order through the whole film" (a: samples.Keys, b: samples.Keys) {
-  film = film_of([typed(a), typed(b), typed(a.reversed())])
+test "every letter's keys run in order through the whole film" (
+  a: samples.SampleChars,
+  b: samples.SampleChars,
+) {
+  film = film_of([text_of(a), text_of(b), text_of(a.reversed())])
   for life in film.lives {
     keys = film.keys(life)
     expect keys[0].time == 0s and keys[keys.size - 1].time == film.length()

@@ -1,4 +1,4 @@
-import ./samples { Key, typed }
+import ./samples { SampleChar, text_of }
 
 // Reads the lines back from where the letters stand, taking each wide gap for spaces.
 fn read_back(phrase: Phrase) -> List<Text> {
@@ -54,10 +54,10 @@ test "wrapping keeps every word, in order, and only a lone word overflows" (
 }
 
 test "a line breaks at each newline, and otherwise only at spaces, and keeps its other spaces" (
-  keys: List<Key>,
+  chars: List<SampleChar>,
   extra_width: u8,
 ) {
-  text = typed(keys)
+  text = text_of(chars)
   var unread = read_back(typeset(text, 1 + Int(extra_width) % 12))
   for paragraph in text.split('\n') {
     var rest = paragraph.trim()
@@ -72,8 +72,12 @@ test "a line breaks at each newline, and otherwise only at spaces, and keeps its
   expect unread.is_empty()
 }
 
-test "lines break at the same words whatever the pen" (keys: List<Key>, extra_width: u8, pen: Pen) {
-  (text, width) = (typed(keys), 1 + Int(extra_width) % 12)
+test "lines break at the same words whatever the pen" (
+  chars: List<SampleChar>,
+  extra_width: u8,
+  pen: Pen,
+) {
+  (text, width) = (text_of(chars), 1 + Int(extra_width) % 12)
   expect read_back(typeset(text, width, pen: pen)) == read_back(typeset(text, width))
 }
 

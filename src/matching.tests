@@ -1,7 +1,7 @@
 import random
 import unicode
 import ./counting { Counting }
-import ./samples { Key, PuzzleKeys, phrase, puzzle, puzzle_text, typed }
+import ./samples { PuzzleChars, SampleChar, phrase, puzzle, text_of }
 import ./stage { Stage }
 
 fn matched(before: Phrase, after: Phrase) -> Matching {
@@ -40,14 +40,17 @@ expect destinations("Axy", "A\nA\nxyA") == [4, 2, 3]
 // Even if no letter is kept. The X is level with the second line, which is nearer the first X.
 expect destinations("a\nb\nX\nc\nd", "X\ne\nf\nX") == [-1, -1, 0, -1, -1]
 
-test "the letters that were kept go where they were meant to" (a: List<Key>, b: List<Key>) {
-  (before, after) = (phrase(typed(a)), phrase(typed(b)))
+test "the letters that were kept go where they were meant to" (
+  a: List<SampleChar>,
+  b: List<SampleChar>,
+) {
+  (before, after) = (phrase(text_of(a)), phrase(text_of(b)))
   pairs = matched(before, after).pairs
   expect subsequence.keep(before, after).pairs.all(pair => pairs.has(pair))
 }
 
-test "nothing enters or leaves when a phrase is reversed" (keys: List<Key>) {
-  matching = matched(phrase(typed(keys)), phrase(typed(keys.reversed())))
+test "nothing enters or leaves when a phrase is reversed" (chars: List<SampleChar>) {
+  matching = matched(phrase(text_of(chars)), phrase(text_of(chars.reversed())))
   expect matching.spare.is_empty() and matching.missing.is_empty()
 }
 
@@ -110,11 +113,8 @@ test "the letters that aren't kept take the shortest trips between their places 
 }
 
 test "a puzzler's letters take the shortest trips, whatever their case" (
-  a: PuzzleKeys,
-  b: PuzzleKeys,
+  a: PuzzleChars,
+  b: PuzzleChars,
 ) {
-  expect_the_shortest_trips(
-    puzzle(puzzle_text(a.first_items(12))),
-    puzzle(puzzle_text(b.first_items(12))),
-  )
+  expect_the_shortest_trips(puzzle(text_of(a.first_items(12))), puzzle(text_of(b.first_items(12))))
 }

@@ -1,4 +1,4 @@
-import ./samples { Key, phrase, puzzle, typed }
+import ./samples { SampleChar, phrase, puzzle, text_of }
 
 fn kept_text(before: Str, after: Str) -> Text {
   keep(phrase(before), phrase(after)).pairs.map(pair => "{pair.from.char}").join("")
@@ -27,9 +27,12 @@ fn longest_by_trying_all(a: Str, b: Str) -> Int {
   longest
 }
 
-test "no common sequence is longer than the one that's kept" (first: [Key; 9], second: [Key; 9]) {
-  a = typed(first).replace(" ", "").replace("\n", "")
-  b = typed(second).replace(" ", "").replace("\n", "")
+test "no common sequence is longer than the one that's kept" (
+  first: [SampleChar; 9],
+  second: [SampleChar; 9],
+) {
+  a = text_of(first).replace(" ", "").replace("\n", "")
+  b = text_of(second).replace(" ", "").replace("\n", "")
   expect kept_text(a, b).size == longest_by_trying_all(a, b)
 }
 
@@ -41,8 +44,11 @@ test "a puzzler's sequence is the longest, whatever its case" (first: [u8; 9], s
     == longest_by_trying_all(a.lower_ascii(), b.lower_ascii())
 }
 
-test "kept letters are identical, and stay in order on one baseline" (a: List<Key>, b: List<Key>) {
-  Kept { line_shift, pairs } = keep(phrase(typed(a)), phrase(typed(b)))
+test "kept letters are identical, and stay in order on one baseline" (
+  a: List<SampleChar>,
+  b: List<SampleChar>,
+) {
+  Kept { line_shift, pairs } = keep(phrase(text_of(a)), phrase(text_of(b)))
   for at, pair in pairs {
     expect pair.from.char == pair.to.char and pair.to.line == pair.from.line + line_shift
     for earlier in pairs[..at].filter(other => other.from.line == pair.from.line) {
@@ -70,11 +76,11 @@ fn best_by_trying_all(before: [Letter], after: [Letter]) -> (Int, Int) {
   best
 }
 
-type Line = List<Key> where it.size <= 8
+type Line = List<SampleChar> where it.size <= 8
 type Lines = List<Line> where 1 <= it.size <= 4
 
 fn phrase_of(lines: Lines) -> Phrase {
-  phrase(lines.map(keys => typed(keys).replace("\n", "A")).join("\n"))
+  phrase(lines.map(chars => text_of(chars).replace("\n", "A")).join("\n"))
 }
 
 // No way of lining them up keeps more letters, or as many that slide less, or is as good and nearer

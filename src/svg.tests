@@ -2,7 +2,7 @@
 import ./counting { Counting }
 import ./geometry { Point }
 import ./layout
-import ./samples { PuzzleKeys, puzzle_text, typed }
+import ./samples { PuzzleChars, text_of }
 
 // One attribute's values, each of which is a list of numbers, and the times that they're reached.
 data Channel { times: List<F64>, values: List<List<F64>> }
@@ -201,11 +201,11 @@ fn watch(texts: [Text], counting: Counting = :exact, pen: Pen = font.default_pen
 }
 
 test "any list rests on each phrase in turn, and loops, with no overlap in any frame" (
-  a: samples.Keys,
-  b: samples.Keys,
-  c: samples.Keys,
+  a: samples.SampleChars,
+  b: samples.SampleChars,
+  c: samples.SampleChars,
 ) {
-  _ = watch([typed(a), typed(b), typed(c)])
+  _ = watch([text_of(a), text_of(b), text_of(c)])
 }
 
 test "true anagrams are drawn with one set of letters, which never fade" {
@@ -221,11 +221,11 @@ test "true anagrams are drawn with one set of letters, which never fade" {
 }
 
 test "a puzzler's phrases rest as they were spelled, and no shape overlaps another" (
-  a: PuzzleKeys,
-  b: PuzzleKeys,
-  c: PuzzleKeys,
+  a: PuzzleChars,
+  b: PuzzleChars,
+  c: PuzzleChars,
 ) {
-  _ = watch([puzzle_text(a), puzzle_text(b), puzzle_text(c)], :puzzle)
+  _ = watch([text_of(a), text_of(b), text_of(c)], :puzzle)
 }
 
 test "a puzzler's anagrams are drawn with one set of letters, which never fade" {
@@ -250,12 +250,12 @@ test "Listen becomes Silent! and returns, and only the ! fades, in place" {
 }
 
 test "with any pen, the phrases rest as spelled, and no ink overlaps or leaves the picture" (
-  a: PuzzleKeys,
-  b: PuzzleKeys,
+  a: PuzzleChars,
+  b: PuzzleChars,
   counting: Counting,
   pen: Pen,
 ) {
-  _ = watch([puzzle_text(a), puzzle_text(b)], counting, pen)
+  _ = watch([text_of(a), text_of(b)], counting, pen)
 }
 
 // If the boxes stayed as they are for the default pen, the boldest would overlap here.
@@ -318,17 +318,21 @@ expect hex(tinted(Tint { errand: :over, percent: 100 })) == "#de4e30"
 
 // The proofs end at the film, so this is what carries them to the SVG.
 test "at every frame, each letter is where the film has it, and as solid" (
-  a: samples.Keys,
-  b: samples.Keys,
+  a: samples.SampleChars,
+  b: samples.SampleChars,
 ) {
-  expect_the_film([typed(a), typed(b), typed(a.reversed())], :exact, each(100ms, 100_500us, 60s))
+  expect_the_film(
+    [text_of(a), text_of(b), text_of(a.reversed())],
+    :exact,
+    each(100ms, 100_500us, 60s),
+  )
 }
 
 test "at every frame, each letter has the case that the film gives it" (
-  a: PuzzleKeys,
-  b: PuzzleKeys,
+  a: PuzzleChars,
+  b: PuzzleChars,
 ) {
-  expect_the_film([puzzle_text(a), puzzle_text(b)], :puzzle, each(100ms, 60s))
+  expect_the_film([text_of(a), text_of(b)], :puzzle, each(100ms, 60s))
 }
 
 fn expect_the_film(texts: [Text], counting: Counting, hold: Duration) {
