@@ -1,14 +1,9 @@
 #!/bin/sh
-# The boldest pen has the largest boxes, and the paragraph from large.sh gets a plan with those too.
+# The boldest pen has the largest boxes, and a long paragraph gets a plan with those too.
 set -eu
 
-text="It was the best of times, it was the worst of times, it was the age of wisdom, it was the age \
-of foolishness, it was the epoch of belief, it was the epoch of incredulity, it was the season of \
-Light, it was the season of Darkness, it was the spring of hope, it was the winter of despair, we \
-had everything before us, we had nothing before us"
-mirrored=$(printf '%s\n' "$text" | awk '{ for (i = length; i > 0; i--) printf "%s", substr($0, i, 1) }')
-capitals=$(printf '%s' "$mirrored" | tr 'a-z' 'A-Z')
+. "$(dirname "$0")/paragraph.sh"
 
 "$PROGRAM" --pen 18 --puzzle "$text" "$capitals" -o bold.svg
-test "$(grep -c '^<path ' bold.svg)" -eq "$(printf '%s' "$text" | tr -d ' ' | wc -c)"
+test "$(grep -c '^<path ' bold.svg)" -eq "$letters"
 grep -q 'stroke-width="18"' bold.svg

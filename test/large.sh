@@ -2,16 +2,11 @@
 # The largest inputs. First, a paragraph of about 300 letters becomes its mirror image, an anagram.
 set -eu
 
-text="It was the best of times, it was the worst of times, it was the age of wisdom, it was the age \
-of foolishness, it was the epoch of belief, it was the epoch of incredulity, it was the season of \
-Light, it was the season of Darkness, it was the spring of hope, it was the winter of despair, we \
-had everything before us, we had nothing before us"
-mirrored=$(printf '%s\n' "$text" | awk '{ for (i = length; i > 0; i--) printf "%s", substr($0, i, 1) }')
+. "$(dirname "$0")/paragraph.sh"
 
 "$PROGRAM" "$text" "$mirrored" -o large.svg
 
 # There's one shape for each letter, and none of them ever fades.
-letters=$(printf '%s' "$text" | tr -d ' ' | wc -c)
 test "$(grep -c '^<path ' large.svg)" -eq "$letters"
 test "$(grep -c 'attributeName="opacity"' large.svg)" -eq 0
 test "$(tail -n 1 large.svg)" = '</svg>'
@@ -32,7 +27,6 @@ test "$(head -n 1 report.txt)" = '1 to 2: anagram (5000)'
 test "$(sed -n 3p report.txt)" = "  spare: ${first% }"
 
 # For a puzzler, the paragraph is also an anagram of its mirror image in capitals.
-capitals=$(printf '%s' "$mirrored" | tr 'a-z' 'A-Z')
 "$PROGRAM" --puzzle "$text" "$capitals" -o puzzle.svg
 test "$(grep -c '^<path ' puzzle.svg)" -eq "$letters"
 test "$(grep -c 'attributeName="opacity"' puzzle.svg)" -eq 0
