@@ -86,17 +86,20 @@ fn accented(char: Char) -> Drawing? {
   [base, mark] = unicode.nfd("{char}").char_list() else return none
   if base is not 'a'..='z' | 'A'..='Z' { return none }
   above = if char == 'ģ' { strokes.turned_comma } else { strokes.of_mark_above(mark) }
-  dotless = if above is none { none } else { strokes.of_dotless(base) }
-  body = parse_path(dotless else try strokes.of_letter(base))
-  Rect { left, top, right, .. } = extent(body)
-  origin = Point { x: (left + right) / 2, y: if above is none { 0 } else { top - accent_gap } }
-  accent =
-    parse_path(above else try strokes.of_mark_below(mark)).map(segment => segment.placed(origin))
-  if above is none {
-    Drawing { body: body + accent }
+  if above is some(path) {
+    body = parse_path(strokes.of_dotless(base) else try strokes.of_letter(base))
+    letter = extent(body)
+    Drawing { body, accent_above: centered_on(letter, path, y: letter.top - accent_gap) }
   } else {
-    Drawing { body, accent_above: accent }
+    body = parse_path(try strokes.of_letter(base))
+    Drawing { body: body + centered_on(extent(body), try strokes.of_mark_below(mark), y: 0) }
   }
+}
+
+// An accent's strokes, with their origin at this y, and midway between the letter's sides.
+fn centered_on(letter: Rect, accent: Str, y: Int) -> List<Segment> {
+  origin = Point { x: (letter.left + letter.right) / 2, y }
+  parse_path(accent).map(segment => segment.placed(origin))
 }
 
 // A curve never leaves the triangle of its three points, so this holds every stroke.
