@@ -20,7 +20,7 @@ import ./routes
 import ./scene { Actor, Errand, Pose, Scene, Tint }
 import ./stage { Stage, is_at_rest, show_just }
 import ./subsequence { Kept, Pair }
-import ./traffic { Presence, Span, Traffic, Traveler, Window }
+import ./traffic { Presence, Ticks, Traffic, Traveler, Window }
 
 // How long a mark takes to fade in its place.
 const fading_ticks = 10

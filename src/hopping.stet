@@ -171,11 +171,11 @@ fn Plan.best_track(self, id: Int, hoppers: [Int], roundings: [Int], cost_to_beat
 }
 
 // The ticks that are too near another hopper's start.
-fn Plan.other_starts(self, id: Int, hoppers: [Int]) -> List<Span> {
+fn Plan.other_starts(self, id: Int, hoppers: [Int]) -> List<Ticks> {
   near = stagger(hoppers.size) - 1
   hoppers.filter(other => other != id).map(other => {
     start = @parts[other].track.start
-    Span { first: start - near, last: start + near }
+    Ticks { first: start - near, last: start + near }
   })
 }
 

@@ -1,18 +1,25 @@
 // Records where every letter will be and when, and finds when a route is free.
 //
-// Times here are steps. Step n is the time between tick n and tick n + 1.
+// A move starts at a tick, and a letter takes up room during steps. Step n is the time between tick
+// n and tick n + 1.
 import ./geometry { Point, Rect, Sweep }
 import ./motion { Track }
 
 pub const forever = 1 << 40
+
+// A letter that has come to rest is booked until `forever`, so a move that it blocks would seem to
+// be free at about that time. This is far short of that, and far beyond any real start.
+const last_possible_start = forever / 2
+
 const cell_size = 128
 
 // A route is looked at in passes, each of which takes every eighth step from its end, at one
 // offset.
 const sampling_order = [0, 4, 2, 6, 1, 5, 3, 7]
 
-// From one step to another, including both.
-pub data Span { first: Int, last: Int }
+// Each of these includes both its ends.
+data Steps { first: Int, last: Int }
+pub data Ticks { first: Int, last: Int }
 
 // Whether a letter takes up room before its track starts, and after it ends.
 pub table Presence | is_there_before: Bool | is_there_after: Bool {
@@ -26,7 +33,7 @@ pub data Traveler { id: Int, first_box: Rect, last_box: Rect, presence: Presence
 
 pub fn Traveler.either_box(self) -> Rect { @first_box.joined(@last_box) }
 
-data Booking { id: Int, when: Span, sweep: Sweep }
+data Booking { id: Int, when: Steps, sweep: Sweep }
 
 // A booking is filed under every cell of a grid that it touches.
 pub type Traffic { bookings: Map<(Int, Int), List<Booking>>, cells_used: Map<Int, Set<(Int, Int)>> }
@@ -63,14 +70,14 @@ fn Traffic.add(edit self, who: Traveler, track: Track, first: Int, last: Int) {
   sweep = who.sweep(track, first)
   for cell in cells_under(sweep) {
     @bookings.get_or_insert(cell, [])
-      .push(Booking { id: who.id, when: Span { first, last }, sweep })
+      .push(Booking { id: who.id, when: Steps { first, last }, sweep })
     _ = @cells_used.get_or_insert(who.id, Set()).add(cell)
   }
 }
 
 // When a move may start. The traveler waits at its first point from the tick `since`, unless it's
 // arriving, and doesn't start at the ticks in `avoiding`.
-pub data Window { since: Int = 0, latest: Int = forever / 2, avoiding: [Span] = [] }
+pub data Window { since: Int = 0, latest: Int = last_possible_start, avoiding: [Ticks] = [] }
 
 // Returns the first tick at which the traveler can follow the points and then stay at the last one.
 // It takes its second shape at the point numbered `case_change`.
@@ -81,21 +88,21 @@ pub fn Traffic.first_free_start(
   case_change: Int,
   window: Window,
 ) -> Int? {
-  var starts = Starts { first: window.since, last: min(window.latest, forever / 2) }
+  var starts = Starts { first: window.since, last: min(window.latest, last_possible_start) }
   if who.presence.is_there_before {
     waiting = moving(who.first_box, points[0], points[0])
-    for busy in @busy_times(who, waiting, Span { first: window.since, last: forever }) {
-      starts.rule_out(Span { first: busy.first + 1, last: forever })
+    for busy in @busy_times(who, waiting, Steps { first: window.since, last: forever }) {
+      starts.rule_out(Ticks { first: busy.first + 1, last: forever })
     }
   }
 
   steps = points.size - 1
   staying = moving(who.last_box, points[steps], points[steps])
-  for busy in @busy_times(who, staying, Span { first: starts.first + steps, last: forever }) {
-    starts.rule_out(Span { first: 0, last: busy.last - steps })
+  for busy in @busy_times(who, staying, Steps { first: starts.first + steps, last: forever }) {
+    starts.rule_out(Ticks { first: 0, last: busy.last - steps })
   }
 
-  for span in window.avoiding { starts.rule_out(span) }
+  for ticks in window.avoiding { starts.rule_out(ticks) }
 
   // Most routes are hopeless, and a few steps from all along the way usually show that.
   for offset in sampling_order {
@@ -103,9 +110,9 @@ pub fn Traffic.first_free_start(
       if starts.is_empty() { return none }
       step = steps - 1 - back
       box = if step < case_change { who.first_box } else { who.last_box }
-      during = Span { first: starts.first + step, last: starts.last + step }
+      during = Steps { first: starts.first + step, last: starts.last + step }
       for busy in @busy_times(who, moving(box, points[step], points[step + 1]), during) {
-        starts.rule_out(Span { first: busy.first - step, last: busy.last - step })
+        starts.rule_out(Ticks { first: busy.first - step, last: busy.last - step })
       }
     }
   }
@@ -118,24 +125,24 @@ data Starts { first: Int, last: Int, is_out: List<Bool> = [] }
 
 fn Starts.is_empty(self) -> Bool { @first > @last }
 
-fn Starts.rule_out(edit self, span: Span) {
-  if span.last < @first or span.first > @last { return }
-  if span.last >= @last {
-    @last = span.first - 1
+fn Starts.rule_out(edit self, ticks: Ticks) {
+  if ticks.last < @first or ticks.first > @last { return }
+  if ticks.last >= @last {
+    @last = ticks.first - 1
     while @is_out.get(@last) == true { @last -= 1 }
-  } else if span.first <= @first {
-    @first = span.last + 1
+  } else if ticks.first <= @first {
+    @first = ticks.last + 1
     while @is_out.get(@first) == true { @first += 1 }
   } else {
-    @is_out.grow_to(span.last + 1, false)
-    @is_out[span.first..span.last + 1].fill(true)
+    @is_out.grow_to(ticks.last + 1, false)
+    @is_out[ticks.first..ticks.last + 1].fill(true)
   }
 }
 
 // Whether the way is clear from the track's start to its end. It doesn't look before or after.
 pub fn Traffic.is_clear(self, who: Traveler, track: Track) -> Bool {
   for step in track.start..track.end() {
-    times = @busy_times(who, who.sweep(track, step), Span { first: step, last: step })
+    times = @busy_times(who, who.sweep(track, step), Steps { first: step, last: step })
     if not times.is_empty() { return false }
   }
 
@@ -143,8 +150,8 @@ pub fn Traffic.is_clear(self, who: Traveler, track: Track) -> Bool {
 }
 
 // The times at which this one step would meet another letter. Each is at least partly `during`.
-fn Traffic.busy_times(self, who: Traveler, sweep: Sweep, during: Span) -> List<Span> {
-  var times = List<Span>()
+fn Traffic.busy_times(self, who: Traveler, sweep: Sweep, during: Steps) -> List<Steps> {
+  var times = List<Steps>()
   for cell in cells_under(sweep) {
     bookings = @bookings.get(cell) else continue
     for booking in bookings {

@@ -65,7 +65,7 @@ test "the start is the first that works, if any does" (
 
 test "a start can be put off, kept away from some ticks, or given a deadline" {
   points = points_of([(0, 0), (1, 0)])
-  avoiding = [Span { first: 5, last: 6 }, Span { first: 2, last: 4 }, Span { first: 8, last: 9 }]
+  avoiding = [Ticks { first: 5, last: 6 }, Ticks { first: 2, last: 4 }, Ticks { first: 8, last: 9 }]
   expect Traffic().first_free_start(square(0), points, 1, Window { since: 3, latest: 7, avoiding })
     == 7
   expect Traffic().first_free_start(square(0), points, 1, Window { since: 3, latest: 6, avoiding })
@@ -95,7 +95,7 @@ test "the starts that are left begin at the first tick that no span has" (
   var starts = Starts { first, last }, left = List.filled_by(21, tick => tick)
   left.retain(tick => first <= tick <= last)
   for (from, length) in spans {
-    starts.rule_out(Span { first: from, last: from + length })
+    starts.rule_out(Ticks { first: from, last: from + length })
     left.retain(tick => not (from <= tick <= from + length))
     expect starts.is_empty() == left.is_empty()
     expect left.is_empty() or (left.first() == starts.first and left.last() == starts.last)
