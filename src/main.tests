@@ -30,11 +30,50 @@ test "the width and the hold are the user's to choose" with scenarios {
   })
 }
 
+test "a width of 1 puts each word on its own line, and centers it" with scenarios {
+  with_tool(() => {
+    expect run_command("-w 1 'L <'") == CommandResult {
+      stdout: """
+        <svg xmlns="http://www.w3.org/2000/svg" viewBox="-66 -171 132 342" role="img">
+        <title>L &lt;</title>
+        <rect x="-66" y="-171" width="132" height="342" fill="#fbf6ea"/>
+        <g fill="none" stroke="#22303c" stroke-width="9" stroke-linecap="round" stroke-linejoin="round">
+        <path d="M0 -70L0 0L38 0" transform="translate(-19 -54)" opacity="1">
+        </path>
+        <path d="M36 -53L0 -33L36 -13" transform="translate(-18 54)" opacity="1">
+        </path>
+        </g>
+        </svg>
+
+        """,
+    }
+  })
+}
+
 test "a long phrase gets wider lines, unless a width is given" with scenarios {
   with_tool(() => {
     text = "word ".repeat(25)
     expect run_command("'{text}'") == run_command("'{text}' --width 41")
     expect run_command("'{text}'") != run_command("'{text}' --width 20")
+  })
+}
+
+test "with --puzzle, one path takes both cases of a letter" with scenarios {
+  with_tool(() => {
+    expect run_command("--puzzle --hold 400ms M m") == CommandResult {
+      stdout: """
+        <svg xmlns="http://www.w3.org/2000/svg" viewBox="-77 -117 154 234" role="img">
+        <title>M → m</title>
+        <rect x="-77" y="-117" width="154" height="234" fill="#fbf6ea"/>
+        <g fill="none" stroke="#22303c" stroke-width="9" stroke-linecap="round" stroke-linejoin="round">
+        <path d="M0 0L0 -70L30 -20L60 -70L60 0" transform="translate(-30 0)" opacity="1">
+        <animate attributeName="d" calcMode="discrete" dur="1s" repeatCount="indefinite" keyTimes="0;0.45;0.95;1" values="M0 0L0 -70L30 -20L60 -70L60 0;M0 -48L0 0M0 -29Q0 -48 16 -48Q30 -48 30 -31L30 0M30 -29Q30 -48 46 -48Q60 -48 60 -31L60 0;M0 0L0 -70L30 -20L60 -70L60 0;M0 0L0 -70L30 -20L60 -70L60 0"/>
+        </path>
+        </g>
+        </svg>
+
+        """,
+    }
   })
 }
 
@@ -56,6 +95,15 @@ test "mistakes on the command line exit with 2, and a failed save with 1" with s
     expect run_command("A --width 0").exit_code == 2
     expect run_command("A --hold 0s").exit_code == 2
     expect run_command("A -o missing/a.svg").exit_code == 1
+  })
+}
+
+test "a hold that's just too short is refused with its limits" with scenarios {
+  with_tool(() => {
+    expect run_command("--hold 99ms LEMON MELON") == CommandResult {
+      exit_code: 2,
+      stderr: "letters: --hold: has to be from 100ms to 60s (see --help)\n",
+    }
   })
 }
 

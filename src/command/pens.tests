@@ -60,6 +60,27 @@ test "the boldest pen raises the macrons of Rīga līdz, so that ī doesn't read
   })
 }
 
+test "the boldest pen raises an accent above a letter, and leaves a cedilla where it is"
+    with scenarios {
+  with_tool(() => {
+    expect run_command("--pen 18 īç") == CommandResult {
+      stdout: """
+        <svg xmlns="http://www.w3.org/2000/svg" viewBox="-94 -120 188 240" role="img">
+        <title>īç</title>
+        <rect x="-94" y="-120" width="188" height="240" fill="#fbf6ea"/>
+        <g fill="none" stroke="#22303c" stroke-width="18" stroke-linecap="round" stroke-linejoin="round">
+        <path d="M0 -48L0 0M-13 -70L13 -70" transform="translate(-31 0)" opacity="1">
+        </path>
+        <path d="M35 -41Q30 -48 21 -48Q0 -48 0 -24Q0 0 21 0Q30 0 35 -7M18 0L17 8Q25 9 25 14Q25 20 13 20" transform="translate(9 0)" opacity="1">
+        </path>
+        </g>
+        </svg>
+
+        """,
+    }
+  })
+}
+
 test "--pen can be combined with --puzzle, --capitals, -w and --hold" with scenarios {
   with_tool(() => {
     pen = each(3..=18)

@@ -40,6 +40,16 @@ test "--check --puzzle ignores case and marks, but not accents or digits" with s
   })
 }
 
+test "to a puzzler, a phrase of marks is an anagram of an empty one" with scenarios {
+  with_tool(() => {
+    expect run_command("--check --puzzle '?!' '' 7") == CommandResult {
+      exit_code: 3,
+      stdout: "1 to 2: anagram (0)\n2 to 3: not an anagram\n  missing: 7\n"
+        + "3 to 1: not an anagram\n  spare: 7\n",
+    }
+  })
+}
+
 test "--check gives the same report with any pen" with scenarios {
   with_tool(() => {
     expect run_command("--check --puzzle --pen {each(3..=18)} Dormitory 'Dirty rooms!'")

@@ -11,6 +11,14 @@ test "the picture is printed, or saved in the file after -o" with scenarios {
   })
 }
 
+test "a save to a folder that isn't there fails, and says which" with scenarios {
+  with_tool(() => {
+    failure = run_command("LEMON MELON -o missing/lemon.svg")
+    expect failure.exit_code == 1 and failure.stdout == "" and failure.stderr.contains("missing")
+    expect read_file("missing/lemon.svg") is none
+  })
+}
+
 test "--out= and -w take a value that's joined to them, even a name that begins with -o"
     with scenarios {
   with_tool(() => {
